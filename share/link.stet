@@ -1,4 +1,4 @@
-// Sends datagrams to the addresses that the operator gave.
+// Sends and receives datagrams.
 import addr
 import error
 import net
@@ -8,6 +8,11 @@ import tasks
 
 // A send only waits if the system's buffer is full, and a late message is of no use.
 const send_timeout = 100ms
+
+// The longest that `receive` waits, and so the longest that a silence can go unnoticed.
+const tick = 100ms
+
+const max_datagram_size = 512
 
 // Opens a socket that can send to each of `destinations`, even if it's a broadcast address. Names
 // are refused, because looking one up could hold back a stop.
@@ -29,4 +34,14 @@ pub fn open_sender(destinations: [settings.Peer]) -> net.Socket {
 // Returns false if the datagram didn't leave this machine.
 pub fn send(socket: net.Socket, to: settings.Peer, bytes: [u8]) -> Bool {
   tasks.limit_waits(send_timeout, () => Udp.send(socket, to.host, to.port, bytes)) is :sent
+}
+
+// Returns the next datagram, or none after a tick with none, or if the task is canceled.
+pub fn receive(socket: net.Socket) -> List<u8>? {
+  var bytes = List<u8>()
+  match tasks.limit_waits(tick, () => Udp.receive(socket, edit bytes, max_datagram_size)) {
+    :ok(_, _) => bytes
+    :timed_out | :canceled | :refused => none
+    :closed | :malformed => fail error.other("the socket failed")
+  }
 }

@@ -1,37 +1,53 @@
-// The server, which broadcasts whether crews may work.
+// The server, which receives an anemometer's samples and broadcasts whether crews may work.
 import cli
 import net
 import serving
 import settings
 import sockets
 import tasks
-import /share/beacon { Beacon, Serial }
+import /share/beacon { Beacon }
 import /share/link
-
-const beacon_interval = 500ms
+import /share/sample { Speed }
+import /share/timing
+import ./announcer { Announcer }
+import ./monitor { Limits, Monitor }
 
 type Destinations = List<settings.Peer> where it.size > 0, "is needed"
 
 // Tells crews to stop or resume work, from an anemometer's samples.
 data Options is cli.Cli {
-  to: Destinations,  // a broadcast address or one listener's; may be repeated
+  listen: net.Address,  // where samples arrive
+  to: Destinations,     // a broadcast address or one listener's; may be repeated
+  stop: Speed,          // one sample at or above this speed stops work
+  calm: Speed,          // ten minutes at or below this speed resume it
+} where calm < stop, "--calm has to be below --stop"
+
+fn broadcast(sender: net.Socket, to: [settings.Peer], news: Beacon) {
+  bytes = beacon.encode(news)
+  for destination in to { _ = link.send(sender, destination, bytes) }
 }
 
-fn serve(sender: net.Socket, to: [settings.Peer]) {
-  var serial = Serial { run: 0, number: 0 }
-  loop {
-    serial.number += 1
-    bytes = beacon.encode(Beacon { serial, sent: Clock.now(), verdict: :no_samples })
-    for destination in to { _ = link.send(sender, destination, bytes) }
-    if tasks.sleep(beacon_interval) is not :woke { return }
+// One task does everything, so a resume can't go on being sent while the samples go unread.
+fn serve(receiver: net.Socket, limits: Limits, send: fn(Beacon)) {
+  var monitor = Monitor.new(limits), announcer = Announcer.new(0)
+  while not tasks.is_canceled() {
+    heard = if link.receive(receiver) is some(bytes) { sample.decode(bytes) } else { none }
+    now = timing.now()
+    if announcer.next(monitor.step(heard, now), now) is some(news) { send(news) }
   }
+
+  // Listeners would notice the silence, but this tells them sooner.
+  if announcer.next(:no_samples, timing.now()) is some(news) { as_cleanup(() => send(news)) }
 }
 
 // The exit code is 2 for a bad option, and 1 for any other failure.
 fn main() {
-  options = cli.read<Options>("wind-server")
+  Options { listen, to, stop, calm } = cli.read<Options>("wind-server")
   _serving = serving.begin()
-  sender = link.open_sender(options.to)
-  Console.line("ready")
-  _ = sockets.until_signal([:term, :int], 2s, () => serve(sender, options.to))
+  sender = link.open_sender(to)
+  receiver = net.listen_udp(listen.host, listen.port)
+  Console.line("listening on {listen}")
+  _ = sockets.until_signal([:term, :int], 2s, () => {
+    serve(receiver, Limits { stop, calm }, news => broadcast(sender, to, news))
+  })
 }

@@ -1,26 +1,115 @@
 // These tests run the real server on a simulated network and clock.
-import server/scenarios { start_command, udp_listen_at, write_bytes }
+import server/scenarios {
+  checkpoint, kill, run_command, send_sigterm, start, udp_connect_to, udp_listen_at, wait,
+  write_bytes,
+}
+import /share/beacon { Verdict }
+import /share/sample { Sample }
 
 with scenarios
 
 fn with_server(scene: fn()) {
-  scenarios.run(main, autostart: false, () => {
+  arguments = "--listen 127.0.0.1:8090 --to 127.0.0.1:9001 --stop 15 --calm 10"
+  scenarios.run(main, settings: arguments.words().list(), () => {
+    udp_listen_at("meter", 9002)
+    udp_connect_to("meter", 8090)
     udp_listen_at("crew", 9001)
-    _ = start_command("--to 127.0.0.1:9001")
     scene()
   })
 }
 
-fn next_beacon() -> Beacon {
-  beacon.decode(write_bytes("crew", [], 1s).bytes()) else panic("no beacon came")
+fn next_beacon(timeout: Duration = 1s) -> Beacon? {
+  beacon.decode(write_bytes("crew", [], timeout).bytes())
+}
+
+// Returns the verdict of the newest beacon that's waiting.
+fn verdict() -> Verdict? {
+  var newest: Verdict? = none
+  while next_beacon(1ms) is some(news) { newest = news.verdict }
+  newest
+}
+
+type Meter { number: u64 = 0 }
+
+fn Meter.send(edit self, speed: Speed) {
+  @number += 1
+  taken = Moment.from_ms(checkpoint().at)
+  _ = write_bytes("meter", sample.encode(Sample { number: @number, taken, speed }), 1ms)
+}
+
+// Sends calm samples, and expects every beacon to say stop for ten minutes, and then resume.
+fn Meter.settle(edit self) {
+  began = checkpoint().at
+  while checkpoint().at - began < 600_000 {
+    @send(10)
+    expect verdict() != :resume
+    wait(2s)
+  }
+
+  @send(10)
+  expect verdict() == :resume
 }
 
 test "with no samples, the server says stop twice a second" {
   with_server(() => {
-    first = next_beacon()
-    second = next_beacon()
+    first = next_beacon() else panic("no beacon came")
+    second = next_beacon() else panic("no beacon came")
     expect first.verdict == :no_samples and second.verdict == :no_samples
     expect second.serial.number == first.serial.number + 1
     expect 500ms <= second.sent - first.sent <= 610ms
+  })
+}
+
+test "work resumes after ten calm minutes, and a gust stops it without waiting for the next beacon" {
+  with_server(() => {
+    var meter = Meter {}
+    meter.settle()
+    meter.send(14.99)
+    expect next_beacon()?.verdict == :resume
+    meter.send(15)
+    expect next_beacon(1ms)?.verdict == :windy
+  })
+}
+
+test "silence stops work" {
+  with_server(() => {
+    var meter = Meter {}
+    meter.settle()
+    wait(3150ms)
+    expect verdict() == :no_samples
+  })
+}
+
+test "a restart stops work for ten minutes" {
+  with_server(() => {
+    var meter = Meter {}
+    meter.settle()
+    kill()
+    start([])
+    meter.settle()
+  })
+}
+
+test "a shutdown says stop" {
+  with_server(() => {
+    var meter = Meter {}
+    meter.settle()
+    since = checkpoint()
+    send_sigterm()
+    expect verdict() == :no_samples and since.exit_codes() == [0]
+  })
+}
+
+test "bad options are refused" {
+  scenarios.run(main, autostart: false, () => {
+    (arguments, complaint) = each(
+      ("--to 127.0.0.1:9001 --stop 10 --calm 10", "--calm has to be below --stop"),
+      ("--to 127.0.0.1:9001 --stop 10 --calm -1", "--calm"),
+      ("--to 127.0.0.1:9001 --stop NaN --calm 5", "--stop"),
+      ("--to crane:9001 --stop 15 --calm 10", "--to"),
+      ("--stop 15 --calm 10", "--to"),
+    )
+    outcome = run_command("--listen 127.0.0.1:8090 {arguments}")
+    expect outcome.exit_code == 2 and outcome.stderr.contains(complaint)
   })
 }

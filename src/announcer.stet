@@ -1,0 +1,20 @@
+// Turns verdicts into beacons: at once when the verdict changes, and twice a second otherwise.
+import /share/beacon { Beacon, Serial, Verdict }
+import /share/timing { Instant }
+
+const interval = 500ms
+
+pub type Announcer { serial: Serial, latest: (Verdict, MonotonicTime)? = none }
+
+pub fn Announcer.new(run: u64) -> Announcer { Announcer { serial: Serial { run, number: 0 } } }
+
+// Returns the beacon to send now, if one is due.
+pub fn Announcer.next(edit self, verdict: Verdict, now: Instant) -> Beacon? {
+  if @latest is some((said, when)) and said == verdict and now.steady - when < interval {
+    return none
+  }
+
+  @latest = (verdict, now.steady)
+  @serial.number += 1
+  Beacon { serial: @serial, sent: now.date, verdict }
+}
