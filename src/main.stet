@@ -11,6 +11,7 @@ import /share/sample { Speed }
 import /share/timing
 import ./announcer { Announcer }
 import ./monitor { Limits, Monitor }
+import ./runs
 
 type Destinations = List<settings.Peer> where it.size > 0, "is needed"
 
@@ -20,6 +21,7 @@ data Options is cli.Cli {
   to: Destinations,     // a broadcast address or one listener's; may be repeated
   stop: Speed,          // one sample at or above this speed stops work
   calm: Speed,          // ten minutes at or below this speed resume it
+  state: cli.File,      // a small file that the server keeps between runs
 } where calm < stop, "--calm has to be below --stop"
 
 fn broadcast(sender: net.Socket, to: [settings.Peer], news: Beacon) {
@@ -28,8 +30,8 @@ fn broadcast(sender: net.Socket, to: [settings.Peer], news: Beacon) {
 }
 
 // One task does everything, so a resume can't go on being sent while the samples go unread.
-fn serve(receiver: net.Socket, limits: Limits, send: fn(Beacon)) {
-  var monitor = Monitor.new(limits), announcer = Announcer.new(0)
+fn serve(receiver: net.Socket, limits: Limits, run: u64, send: fn(Beacon)) {
+  var monitor = Monitor.new(limits), announcer = Announcer.new(run)
   while not tasks.is_canceled() {
     heard = if link.receive(receiver) is some(bytes) { sample.decode(bytes) } else { none }
     now = timing.now()
@@ -42,12 +44,13 @@ fn serve(receiver: net.Socket, limits: Limits, send: fn(Beacon)) {
 
 // The exit code is 2 for a bad option, and 1 for any other failure.
 fn main() {
-  Options { listen, to, stop, calm } = cli.read<Options>("wind-server")
+  Options { listen, to, stop, calm, state } = cli.read<Options>("wind-server")
+  run = runs.begin(state.path())
   _serving = serving.begin()
   sender = link.open_sender(to)
   receiver = net.listen_udp(listen.host, listen.port)
   Console.line("listening on {listen}")
   _ = sockets.until_signal([:term, :int], 2s, () => {
-    serve(receiver, Limits { stop, calm }, news => broadcast(sender, to, news))
+    serve(receiver, Limits { stop, calm }, run, news => broadcast(sender, to, news))
   })
 }

@@ -1,16 +1,17 @@
 // These tests run the real server on a simulated network and clock.
 import server/scenarios {
-  checkpoint, kill, run_command, send_sigterm, start, udp_connect_to, udp_listen_at, wait,
-  write_bytes,
+  checkpoint, kill, move_clock, power_loss, read_file, remove_file, run_command, send_sigterm,
+  start, udp_connect_to, udp_listen_at, wait, write_bytes,
 }
 import /share/beacon { Verdict }
 import /share/sample { Sample }
 
 with scenarios
 
+const good_arguments = "--listen 127.0.0.1:8090 --to 127.0.0.1:9001 --stop 15 --calm 10 --state run"
+
 fn with_server(scene: fn()) {
-  arguments = "--listen 127.0.0.1:8090 --to 127.0.0.1:9001 --stop 15 --calm 10"
-  scenarios.run(main, settings: arguments.words().list(), () => {
+  scenarios.run(main, settings: good_arguments.words().list(), () => {
     udp_listen_at("meter", 9002)
     udp_connect_to("meter", 8090)
     udp_listen_at("crew", 9001)
@@ -22,12 +23,13 @@ fn next_beacon(timeout: Duration = 1s) -> Beacon? {
   beacon.decode(write_bytes("crew", [], timeout).bytes())
 }
 
-// Returns the verdict of the newest beacon that's waiting.
-fn verdict() -> Verdict? {
-  var newest: Verdict? = none
-  while next_beacon(1ms) is some(news) { newest = news.verdict }
-  newest
+fn waiting_beacons() -> List<Beacon> {
+  var beacons = List<Beacon>()
+  while next_beacon(1ms) is some(news) { beacons.push(news) }
+  beacons
 }
+
+fn verdict() -> Verdict? { waiting_beacons().last()?.verdict }
 
 type Meter { number: u64 = 0 }
 
@@ -100,6 +102,64 @@ test "a shutdown says stop" {
   })
 }
 
+// Waits a second, and returns all the beacons that haven't been read.
+fn more_beacons() -> List<Beacon> {
+  wait(1s)
+  beacons = waiting_beacons()
+  expect not beacons.is_empty()
+  beacons
+}
+
+fn is_earlier(a: Beacon, b: Beacon) -> Bool {
+  (a.serial.run, a.serial.number) < (b.serial.run, b.serial.number)
+}
+
+// The network may reorder or repeat what's sent during the faults, so those are compared as a
+// group.
+test "serials rise through crashes and power cuts, even as the clock goes back" {
+  with_server(() => {
+    before = more_beacons()
+    simulate(() => {
+      move_clock(-1h)
+      start([])
+      wait(1s)
+    })
+
+    wait(1s)
+    power_loss()
+    during = more_beacons()
+    move_clock(-1h)
+    start([])
+    after = more_beacons()
+
+    for news in during {
+      expect before.all(old_news => is_earlier(old_news, news))
+      expect during.all(other => other.serial != news.serial or other == news)
+      expect after.all(later => is_earlier(news, later))
+    }
+  })
+}
+
+test "serials rise even if the state file is lost" {
+  with_server(() => {
+    wait(1s)
+    kill()
+    before = more_beacons()
+    remove_file("run")
+    start([])
+    expect more_beacons().all(later => before.all(news => is_earlier(news, later)))
+  })
+}
+
+test "a server that can't number its run doesn't start" {
+  contents = each("", "seven", "18446744073709551615")
+  scenarios.run(main, autostart: false, files: [("run", contents)], () => {
+    outcome = run_command(good_arguments)
+    expect outcome.exit_code == 1 and outcome.stderr.contains("usable run number")
+    expect read_file("run") == contents
+  })
+}
+
 test "bad options are refused" {
   scenarios.run(main, autostart: false, () => {
     (arguments, complaint) = each(
@@ -109,7 +169,7 @@ test "bad options are refused" {
       ("--to crane:9001 --stop 15 --calm 10", "--to"),
       ("--stop 15 --calm 10", "--to"),
     )
-    outcome = run_command("--listen 127.0.0.1:8090 {arguments}")
+    outcome = run_command("--listen 127.0.0.1:8090 --state run {arguments}")
     expect outcome.exit_code == 2 and outcome.stderr.contains(complaint)
   })
 }
