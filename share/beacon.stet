@@ -12,6 +12,10 @@ pub table Verdict | code: u8 | words: Literal {
 // and `number` with each beacon of that run.
 pub data Serial { run: u64, number: u64 }
 
+pub fn Serial.is_after(self, other: Serial) -> Bool {
+  @run > other.run or (@run == other.run and @number > other.number)
+}
+
 pub data Beacon { serial: Serial, sent: Moment, verdict: Verdict }
 
 const magic = "WHB1"

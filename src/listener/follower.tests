@@ -1,0 +1,144 @@
+import /share/instants { at }
+
+const resume: Status = :told(:resume)
+
+// A follower, with its server and its clocks.
+type Rig {
+  follower: Follower = Follower.new(at(0s)),
+  elapsed: Duration = 0s,
+  serial: Serial = Serial { run: 1, number: 0 },
+}
+
+fn Rig.issue(edit self, verdict: Verdict) -> Beacon {
+  @serial.number += 1
+  Beacon { serial: @serial, sent: at(@elapsed).date, verdict }
+}
+
+fn Rig.deliver(edit self, beacon: Beacon) -> Status { @follower.step(beacon, at(@elapsed)) }
+
+fn Rig.tell(edit self, verdict: Verdict) -> Status {
+  beacon = @issue(verdict)
+  @deliver(beacon)
+}
+
+fn Rig.wait(edit self, time: Duration) -> Status {
+  @elapsed += time
+  @follower.step(none, at(@elapsed))
+}
+
+fn Rig.restart_server(edit self) { @serial = Serial { run: @serial.run + 1, number: 0 } }
+
+// Sends a resume twice a second, and returns how long it is until one is shown.
+fn Rig.time_to_resume(edit self) -> Duration {
+  for beacons in 0..100 {
+    if @tell(:resume) == resume { return 500ms * beacons }
+    _ = @wait(500ms)
+  }
+
+  panic("resume was never shown")
+}
+
+fn working() -> Rig {
+  var rig = Rig {}
+  expect rig.time_to_resume() == 5s
+  rig
+}
+
+fn any_stop() -> Verdict { each<Verdict>(:no_samples, :windy, :settling) }
+
+test "a listener shows stop at startup, even to a resume" {
+  var rig = Rig {}
+  expect rig.wait(0s) == :no_beacons
+  expect rig.tell(:resume) == :confirming
+}
+
+test "a stop is shown at once, and for five seconds" {
+  var rig = working()
+  verdict = any_stop()
+  expect rig.tell(verdict) == :told(verdict)
+  expect rig.time_to_resume() == 5s
+}
+
+test "a stop is obeyed whatever its serial and date" {
+  var rig = working()
+  stop = Beacon {
+    serial: Serial { run: 0, number: 0 },
+    sent: at(each(-1h, 1h)).date,
+    verdict: :windy,
+  }
+
+  expect rig.deliver(stop) == :told(:windy)
+  expect rig.time_to_resume() == 5s
+}
+
+test "three seconds without a beacon are allowed, and no more" {
+  var rig = working()
+  expect rig.wait(3s) == resume and rig.tell(:resume) == resume
+  expect rig.wait(3s) == resume
+  expect rig.wait(1us) == :no_beacons
+  expect rig.time_to_resume() == 5s
+}
+
+test "a stop's reason gives way to a silence" {
+  var rig = Rig {}
+  expect rig.tell(:windy) == :told(:windy) and rig.wait(3001ms) == :no_beacons
+}
+
+test "a repeated resume doesn't fill a silence" {
+  var rig = working()
+  beacon = rig.issue(:resume)
+  for _ in 0..3 {
+    expect rig.deliver(beacon) == resume and rig.wait(1s) == resume
+  }
+
+  expect rig.wait(1ms) == :no_beacons and rig.deliver(beacon) == :out_of_date
+}
+
+test "a delayed resume doesn't override a newer stop, even if its date looks fresh" {
+  var rig = working()
+  delayed = rig.issue(:resume)
+  if each(true, false) { rig.restart_server() }
+  _ = rig.tell(any_stop())
+  _ = rig.wait(each(0s, 1s, 6s, 1h))
+  expect rig.deliver(Beacon { ..delayed, sent: at(rig.elapsed).date }) != resume
+}
+
+test "a delayed resume doesn't override the stop at startup or after a silence" {
+  var rig = working()
+  _ = rig.wait(2900ms)
+  delayed = rig.issue(:resume)
+  expect rig.wait(200ms) == :no_beacons
+  if each(true, false) { rig.follower = Follower.new(at(rig.elapsed)) }
+  _ = rig.wait(100ms * each(0..100))
+  expect rig.deliver(delayed) != resume
+}
+
+test "a resume with a wrong date isn't shown, and a right one still can be" {
+  var rig = Rig {}
+  _ = rig.wait(1m)
+  beacon = rig.issue(:resume)
+  sent = beacon.sent + each(-2001ms, 2001ms, 1_000_000h)
+  expect rig.deliver(Beacon { ..beacon, sent }) == :out_of_date
+  expect rig.tell(:resume) == resume
+}
+
+test "a listener follows a server that has restarted" {
+  var rig = working()
+  rig.restart_server()
+  _ = rig.tell(:no_samples)
+  expect rig.time_to_resume() == 5s
+}
+
+test "a machine that wakes from sleep shows stop" {
+  var rig = working()
+  now = at(rig.elapsed)
+  expect rig.follower.step(none, Instant { ..now, date: now.date + 1m }) == :no_beacons
+}
+
+test "every status but resume is worded as stop" (status: Status) {
+  expect if status == resume {
+    status.words() == "RESUME"
+  } else {
+    status.words().starts_with("STOP: ")
+  }
+}
