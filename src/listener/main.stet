@@ -1,0 +1,53 @@
+// The listener, which follows the beacons and shows a crew whether it may work.
+import cli
+import net
+import serving
+import sockets
+import tasks
+import /share/beacon
+import /share/link
+import /share/timing
+import ./follower { Follower, Status }
+
+// A status is printed again this often, so that a listener that has hung or been killed can be told
+// from one that still says resume.
+const repeat_interval = 1s
+
+// Shows a crew whether to stop or resume work.
+data Options is cli.Cli {
+  listen: net.Address,  // where beacons arrive; use :PORT for broadcasts
+}
+
+fn show(words: Literal) {
+  Console.line("{Moment.from_seconds(Clock.now().seconds())} {words}")
+}
+
+fn follow(socket: net.Socket) {
+  started = timing.now()
+  var follower = Follower.new(started), shown: Status = :no_beacons, shown_at = started.steady
+  show(shown.words())
+  while not tasks.is_canceled() {
+    heard = if link.receive(socket) is some(bytes) { beacon.decode(bytes) } else { none }
+    now = timing.now()
+    status = follower.step(heard, now)
+    if status != shown or now.steady - shown_at >= repeat_interval {
+      show(status.words())
+      shown = status
+      shown_at = now.steady
+    }
+  }
+}
+
+// The exit code is 2 for a bad option, and 1 for any other failure.
+fn main() {
+  Options { listen } = cli.read<Options>("wind-listener")
+  _serving = serving.begin()
+  socket = net.listen_udp(listen.host, listen.port)
+  _ = sockets.until_signal([:term, :int], 2s, () => {
+    _farewell = Farewell {}
+    follow(socket)
+  })
+}
+
+// However the listener comes to exit, its last line mustn't be a resume.
+unique type Farewell {} cleanup show("STOP: the listener has ended")
