@@ -1,10 +1,11 @@
-// Sends and receives datagrams.
+// Sends and receives messages, each in a datagram that's signed with the site's key.
 import addr
 import error
 import net
 import settings
 import sockets { Datagrams }
 import tasks
+import ./site_key { SiteKey }
 
 // A send only waits if the system's buffer is full, and a late message is of no use.
 const send_timeout = 100ms
@@ -32,15 +33,17 @@ pub fn open_sender(destinations: [settings.Peer]) -> net.Socket {
 }
 
 // Returns false if the datagram didn't leave this machine.
-pub fn send(socket: net.Socket, to: settings.Peer, bytes: [u8]) -> Bool {
+pub fn send(socket: net.Socket, key: SiteKey, to: settings.Peer, message: [u8]) -> Bool {
+  bytes = key.sign(message)
   tasks.limit_waits(send_timeout, () => Udp.send(socket, to.host, to.port, bytes)) is :sent
 }
 
-// Returns the next datagram, or none after a tick with none, or if the task is canceled.
-pub fn receive(socket: net.Socket) -> List<u8>? {
+// Returns the next message. It returns none after a quiet tick, for a datagram that isn't signed
+// with `key`, and if the task is canceled.
+pub fn receive(socket: net.Socket, key: SiteKey) -> List<u8>? {
   var bytes = List<u8>()
   match tasks.limit_waits(tick, () => Udp.receive(socket, edit bytes, max_datagram_size)) {
-    :ok(_, _) => bytes
+    :ok(_, _) => key.open(bytes)
     :timed_out | :canceled | :refused => none
     :closed | :malformed => fail error.other("the socket failed")
   }

@@ -8,6 +8,7 @@ import tasks
 import /share/beacon { Beacon }
 import /share/link
 import /share/sample { Speed }
+import /share/site_key { SiteKey }
 import /share/timing
 import ./announcer { Announcer }
 import ./monitor { Limits, Monitor }
@@ -24,16 +25,16 @@ data Options is cli.Cli {
   state: cli.File,      // a small file that the server keeps between runs
 } where calm < stop, "--calm has to be below --stop"
 
-fn broadcast(sender: net.Socket, to: [settings.Peer], news: Beacon) {
+fn broadcast(sender: net.Socket, key: SiteKey, to: [settings.Peer], news: Beacon) {
   bytes = beacon.encode(news)
-  for destination in to { _ = link.send(sender, destination, bytes) }
+  for destination in to { _ = link.send(sender, key, destination, bytes) }
 }
 
 // One task does everything, so a resume can't go on being sent while the samples go unread.
-fn serve(receiver: net.Socket, limits: Limits, run: u64, send: fn(Beacon)) {
+fn serve(receiver: net.Socket, key: SiteKey, limits: Limits, run: u64, send: fn(Beacon)) {
   var monitor = Monitor.new(limits), announcer = Announcer.new(run)
   while not tasks.is_canceled() {
-    heard = if link.receive(receiver) is some(bytes) { sample.decode(bytes) } else { none }
+    heard = if link.receive(receiver, key) is some(bytes) { sample.decode(bytes) } else { none }
     now = timing.now()
     if announcer.next(monitor.step(heard, now), now) is some(news) { send(news) }
   }
@@ -45,12 +46,13 @@ fn serve(receiver: net.Socket, limits: Limits, run: u64, send: fn(Beacon)) {
 // The exit code is 2 for a bad option, and 1 for any other failure.
 fn main() {
   Options { listen, to, stop, calm, state } = cli.read<Options>("wind-server")
+  key = site_key.from_env()
   run = runs.begin(state.path())
   _serving = serving.begin()
   sender = link.open_sender(to)
   receiver = net.listen_udp(listen.host, listen.port)
   Console.line("listening on {listen}")
   _ = sockets.until_signal([:term, :int], 2s, () => {
-    serve(receiver, Limits { stop, calm }, run, news => broadcast(sender, to, news))
+    serve(receiver, key, Limits { stop, calm }, run, news => broadcast(sender, key, to, news))
   })
 }

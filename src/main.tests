@@ -5,13 +5,14 @@ import server/scenarios {
 }
 import /share/beacon { Verdict }
 import /share/sample { Sample }
+import /share/test_keys { key_setting, opened, signed }
 
 with scenarios
 
 const good_arguments = "--listen 127.0.0.1:8090 --to 127.0.0.1:9001 --stop 15 --calm 10 --state run"
 
 fn with_server(scene: fn()) {
-  scenarios.run(main, settings: good_arguments.words().list(), () => {
+  scenarios.run(main, settings: [key_setting] + good_arguments.words().list(), () => {
     udp_listen_at("meter", 9002)
     udp_connect_to("meter", 8090)
     udp_listen_at("crew", 9001)
@@ -20,7 +21,8 @@ fn with_server(scene: fn()) {
 }
 
 fn next_beacon(timeout: Duration = 1s) -> Beacon? {
-  beacon.decode(write_bytes("crew", [], timeout).bytes())
+  datagram = write_bytes("crew", [], timeout).bytes()
+  if datagram.is_empty() { none } else { beacon.decode(opened(datagram)) }
 }
 
 fn waiting_beacons() -> List<Beacon> {
@@ -33,10 +35,14 @@ fn verdict() -> Verdict? { waiting_beacons().last()?.verdict }
 
 type Meter { number: u64 = 0 }
 
-fn Meter.send(edit self, speed: Speed) {
+fn Meter.send(edit self, speed: Speed, key: Str = test_keys.key) {
   @number += 1
   taken = Moment.from_ms(checkpoint().at)
-  _ = write_bytes("meter", sample.encode(Sample { number: @number, taken, speed }), 1ms)
+  _ = write_bytes(
+    "meter",
+    signed(sample.encode(Sample { number: @number, taken, speed }), key),
+    1ms,
+  )
 }
 
 // Sends calm samples, and expects every beacon to say stop for ten minutes, and then resume.
@@ -78,6 +84,19 @@ test "silence stops work" {
     var meter = Meter {}
     meter.settle()
     wait(3150ms)
+    expect verdict() == :no_samples
+  })
+}
+
+test "calm samples from another site don't fill a silence" {
+  with_server(() => {
+    var meter = Meter {}
+    meter.settle()
+    for _ in 0..4 {
+      wait(1s)
+      meter.send(0, key: "the key of the site next door")
+    }
+
     expect verdict() == :no_samples
   })
 }
@@ -153,15 +172,22 @@ test "serials rise even if the state file is lost" {
 
 test "a server that can't number its run doesn't start" {
   contents = each("", "seven", "18446744073709551615")
-  scenarios.run(main, autostart: false, files: [("run", contents)], () => {
+  scenarios.run(main, autostart: false, settings: [key_setting], files: [("run", contents)], () => {
     outcome = run_command(good_arguments)
     expect outcome.exit_code == 1 and outcome.stderr.contains("usable run number")
     expect read_file("run") == contents
   })
 }
 
-test "bad options are refused" {
+test "a key that's missing or short is refused" {
   scenarios.run(main, autostart: false, () => {
+    outcome = run_command("{each("", "WIND_KEY=fifteen-letters")} {good_arguments}")
+    expect outcome.exit_code == 2 and outcome.stderr.contains("WIND_KEY")
+  })
+}
+
+test "bad options are refused" {
+  scenarios.run(main, autostart: false, settings: [key_setting], () => {
     (arguments, complaint) = each(
       ("--to 127.0.0.1:9001 --stop 10 --calm 10", "--calm has to be below --stop"),
       ("--to 127.0.0.1:9001 --stop 10 --calm -1", "--calm"),

@@ -6,6 +6,7 @@ import sockets
 import tasks
 import /share/beacon
 import /share/link
+import /share/site_key { SiteKey }
 import /share/timing
 import ./follower { Follower, Status }
 
@@ -22,12 +23,12 @@ fn show(words: Literal) {
   Console.line("{Moment.from_seconds(Clock.now().seconds())} {words}")
 }
 
-fn follow(socket: net.Socket) {
+fn follow(socket: net.Socket, key: SiteKey) {
   started = timing.now()
   var follower = Follower.new(started), shown: Status = :no_beacons, shown_at = started.steady
   show(shown.words())
   while not tasks.is_canceled() {
-    heard = if link.receive(socket) is some(bytes) { beacon.decode(bytes) } else { none }
+    heard = if link.receive(socket, key) is some(bytes) { beacon.decode(bytes) } else { none }
     now = timing.now()
     status = follower.step(heard, now)
     if status != shown or now.steady - shown_at >= repeat_interval {
@@ -41,11 +42,12 @@ fn follow(socket: net.Socket) {
 // The exit code is 2 for a bad option, and 1 for any other failure.
 fn main() {
   Options { listen } = cli.read<Options>("wind-listener")
+  key = site_key.from_env()
   _serving = serving.begin()
   socket = net.listen_udp(listen.host, listen.port)
   _ = sockets.until_signal([:term, :int], 2s, () => {
     _farewell = Farewell {}
-    follow(socket)
+    follow(socket, key)
   })
 }
 

@@ -3,13 +3,14 @@ import server/scenarios {
   Checkpoint, checkpoint, send_sigterm, start, udp_connect_to, wait, write_bytes,
 }
 import /share/beacon { Beacon, Serial, Verdict }
+import /share/test_keys { key_setting, signed }
 
 with scenarios
 
 fn with_listener(scene: fn(Checkpoint)) {
   scenarios.run(main, autostart: false, () => {
     since = checkpoint()
-    start(["--listen", "127.0.0.1:8090"])
+    start([key_setting, "--listen", "127.0.0.1:8090"])
     udp_connect_to("server", 8090)
     scene(since)
   })
@@ -20,9 +21,9 @@ fn shown(since: Checkpoint) -> List<Text> {
   since.output().lines().map(line => copy (line.cut(' ').1 else panic("a line begins with a time")))
 }
 
-fn datagram(number: u64, verdict: Verdict) -> List<u8> {
+fn datagram(number: u64, verdict: Verdict, key: Str = test_keys.key) -> List<u8> {
   sent = Moment.from_ms(checkpoint().at)
-  beacon.encode(Beacon { serial: Serial { run: 1, number }, sent, verdict })
+  signed(beacon.encode(Beacon { serial: Serial { run: 1, number }, sent, verdict }), key)
 }
 
 fn send(bytes: [u8]) { _ = write_bytes("server", bytes, 1ms) }
@@ -68,6 +69,17 @@ test "stop is printed when beacons go missing, even if other datagrams keep comi
     began = checkpoint().at
     while checkpoint().at - began < 3150 { send(noise) }
     expect shown(since).last() == "STOP: no beacons"
+  })
+}
+
+test "resumes from another site aren't heard" {
+  with_listener(since => {
+    for number in 0..20 {
+      wait(500ms)
+      send(datagram(u64(number), :resume, key: "the key of the site next door"))
+    }
+
+    expect shown(since).all(line => line == "STOP: no beacons")
   })
 }
 
