@@ -8,3 +8,7 @@ limits src/main.stet
 
 limits src/listener/main.stet
   may listen on $--listen
+
+limits src/meter/main.stet
+  may connect to $--to
+  may listen on 0.0.0.0:0

@@ -1,7 +1,7 @@
 // Signs as the README says to, without the programs' own code.
 import sha256
 
-pub const key = "the key of the test site"
+pub const key = "the-key-of-the-test-site"
 pub const key_setting = "WIND_KEY={key}"
 
 pub fn signed(message: [u8], by: Str = key) -> List<u8> {

@@ -1,0 +1,39 @@
+// Connects an anemometer that prints its speeds to the server.
+import cli
+import io
+import settings
+import /share/link
+import /share/sample { Hundredths, Sample, Speed }
+import /share/site_key
+
+// One lost sample costs the crews ten minutes, and a repeat costs nothing.
+const copies = 2
+
+// Reads a speed from each line of standard input, and sends it as a sample that's dated now.
+data Options is cli.Cli {
+  to: settings.Peer,  // the server's address
+}
+
+// Rounds up, so that the wind is never reported as weaker than it is.
+fn parse_speed(line: [u8]) -> Speed? {
+  speed = try line.trim().to_float()
+  if speed < 0.0 { return none }
+  Speed.of(try Hundredths.from_float(speed, :up))
+}
+
+// The exit code is 2 for a bad option, and 1 for any other failure.
+fn main() {
+  Options { to } = cli.read<Options>("wind-meter")
+  key = site_key.from_env()
+  socket = link.open_sender([to])
+  var number = u64(0)
+  io.each_stdin_line(line => {
+    // An unreadable line uses up a number too, so the server sees it as a gap.
+    number += 1
+    speed = parse_speed(line) else return Log.line("line {number} isn't a speed")
+    message = sample.encode(Sample { number, taken: Clock.now(), speed })
+    for _ in 0..copies {
+      if not link.send(socket, key, to, message) { Log.line("couldn't send line {number}") }
+    }
+  })
+}

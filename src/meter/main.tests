@@ -1,0 +1,31 @@
+import server/scenarios { run_command, udp_listen_at, write_bytes }
+import /share/test_keys { key_setting, opened }
+
+test "speeds are rounded up" {
+  expect parse_speed("0") == 0 and parse_speed(" 10.1 \r") == 10.1 and parse_speed("10") == 10
+  expect parse_speed("10.001") == 10.01 and parse_speed("14.999") == 15
+}
+
+test "a speed with two places is exact" (speed: Speed) { expect parse_speed("{speed}") == speed }
+
+test "what isn't a speed is never taken for calm" {
+  expect parse_speed(each("", "ERR", "NaN", "inf", "-1", "-0.001", "1e30", "5 m/s")) is none
+}
+
+test "each line is sent twice, and an unreadable one leaves a gap" with scenarios {
+  scenarios.run(main, autostart: false, () => {
+    udp_listen_at("server", 9000)
+    outcome = run_command("{key_setting} --to 127.0.0.1:9000", input: "4.5\nERR\n16\n")
+    expect outcome.exit_code == 0 and outcome.stderr.contains("line 2 isn't a speed")
+
+    var received = List<Text>()
+    loop {
+      datagram = write_bytes("server", [], 1s).bytes()
+      if datagram.is_empty() { break }
+      Sample { number, speed, .. } = sample.decode(opened(datagram)) else panic("not a sample")
+      received.push("{number}: {speed}")
+    }
+
+    expect received == ["1: 4.50", "1: 4.50", "3: 16.00", "3: 16.00"]
+  })
+}
