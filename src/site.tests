@@ -1,0 +1,114 @@
+// These tests run all three programs together, each on its own simulated machine.
+import tasks
+import server/scenarios { HostProcess, heal_network, host, main_host, partition, wait }
+import /share/test_keys { key_setting }
+import ./listener/main as listener
+import ./main as server
+import ./meter/main as meter
+
+with scenarios
+
+type Site { mast: HostProcess, crews: List<HostProcess> }
+
+fn run_program(name: Str) -> u8 {
+  if name == "meter" { meter.main() } else { listener.main() }
+}
+
+fn start_listener(machine: Str) -> HostProcess {
+  host(machine).start_command("{key_setting} --listen :9001", program: "listener")
+}
+
+fn with_site(scene: fn(Site)) {
+  scenarios.run(server.main, autostart: false, other_programs: run_program, () => {
+    crews = [start_listener("crane"), start_listener("roof")]
+    to = "--to {host("crane").address()}:9001 --to {host("roof").address()}:9001"
+    main_host().start_service("{key_setting} --listen :8090 {to} --stop 15 --calm 10 --state run")
+    mast = host("mast")
+      .start_command("{key_setting} --to {main_host().address()}:8090", program: "meter")
+    scene(Site { mast, crews })
+  })
+}
+
+fn Site.blow(self, speed: Str, seconds: Int) {
+  for _ in 0..seconds {
+    @mast.type_text("{speed}\n")
+    wait(1s)
+  }
+}
+
+fn shows_resume(crew: HostProcess) -> Bool { crew.stdout().ends_with(" RESUME\n") }
+
+fn Site.working_crews(self) -> Int { @crews.count(shows_resume) }
+
+fn Site.resumes_shown(self) -> Int { @crews.sum(crew => crew.stdout().count("RESUME")) }
+
+// Expects no crew to see a resume for ten calm minutes, and all to see one soon after.
+fn Site.settle(self) {
+  resumes = @resumes_shown()
+  @blow("8", seconds: 600)
+  expect @resumes_shown() == resumes
+  @blow("8", seconds: 8)
+  expect @working_crews() == 2
+}
+
+test "a gust stops every crew at once, until ten calm minutes have passed" {
+  with_site(site => {
+    site.settle()
+    site.blow("14.9", seconds: 30)
+    expect site.working_crews() == 2
+    site.mast.type_text("15\n")
+    wait(20ms)
+    expect site.working_crews() == 0
+    site.settle()
+  })
+}
+
+test "a crew that's cut off stops, and follows the server again once it's back" {
+  with_site(site => {
+    site.settle()
+    partition([host("roof")])
+    site.blow("8", seconds: 4)
+    expect site.crews.map(shows_resume) == [true, false]
+    heal_network()
+    site.blow("8", seconds: 6)
+    expect site.working_crews() == 2
+  })
+}
+
+test "losing the anemometer or the server's power costs ten minutes" {
+  with_site(site => {
+    site.settle()
+    if each(true, false) { partition([host("mast")]) } else { main_host().power_loss() }
+    site.blow("8", seconds: 4)
+    expect site.working_crews() == 0
+    heal_network()
+    main_host().start()
+    site.settle()
+  })
+}
+
+test "a crew whose clock is wrong stops" {
+  with_site(site => {
+    site.settle()
+    host("roof").move_clock(each(-3s, 3s, 24h))
+    site.blow("8", seconds: 5)
+    expect site.crews.map(shows_resume) == [true, false]
+    expect site.crews[1].stdout().ends_with("a clock is wrong\n")
+  })
+}
+
+test "whatever fails as a gust blows, every crew stops and stays stopped" {
+  set_time_limit(120s)
+  with_site(site => {
+    site.settle()
+    simulate(() => {
+      site.blow("20", seconds: 1)
+      site.blow("8", seconds: 1)
+    })
+
+    site.blow("8", seconds: 5)
+    resumes = site.resumes_shown()
+    site.blow("8", seconds: 30)
+    expect site.resumes_shown() == resumes
+  })
+}
