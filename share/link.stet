@@ -6,6 +6,7 @@ import settings
 import sockets { Datagrams }
 import tasks
 import ./site_key { SiteKey }
+import ./warnings { Warnings }
 
 // A send only waits if the system's buffer is full, and a late message is of no use.
 const send_timeout = 100ms
@@ -15,9 +16,11 @@ const tick = 100ms
 
 const max_datagram_size = 512
 
+pub type Sender { socket: net.Socket, key: SiteKey, warnings: Warnings = Warnings.new() }
+
 // Opens a socket that can send to each of `destinations`, even if it's a broadcast address. Names
 // are refused, because looking one up could hold back a stop.
-pub fn open_sender(destinations: [settings.Peer]) -> net.Socket {
+pub fn Sender.open(destinations: [settings.Peer], take key: SiteKey) -> Sender {
   for to in destinations {
     if addr.parse(to.host) is not some(:v4(_)) {
       fail settings.invalid("--to", "has to be an IPv4 address and a port")
@@ -29,22 +32,35 @@ pub fn open_sender(destinations: [settings.Peer]) -> net.Socket {
     fail error.other("couldn't allow broadcasts: {reason}")
   }
 
-  socket
+  Sender { socket, key }
 }
 
-// Returns false if the datagram didn't leave this machine.
-pub fn send(socket: net.Socket, key: SiteKey, to: settings.Peer, message: [u8]) -> Bool {
-  bytes = key.sign(message)
-  tasks.limit_waits(send_timeout, () => Udp.send(socket, to.host, to.port, bytes)) is :sent
+// A message that can't be sent is only logged, since its receiver takes silence for a stop.
+pub fn Sender.send(edit self, to: settings.Peer, message: [u8]) {
+  datagram = @key.sign(message)
+  outcome = tasks.limit_waits(send_timeout, () => Udp.send(@socket, to.host, to.port, datagram))
+  if outcome is not :sent and not tasks.is_canceled() {
+    @warnings.report(:not_sent("{to.host}:{to.port}"))
+  }
+}
+
+pub type Receiver { socket: net.Socket, key: SiteKey, warnings: Warnings = Warnings.new() }
+
+pub fn Receiver.open(address: net.Address, take key: SiteKey) -> Receiver {
+  Receiver { socket: net.listen_udp(address.host, address.port), key }
 }
 
 // Returns the next message. It returns none after a quiet tick, for a datagram that isn't signed
-// with `key`, and if the task is canceled.
-pub fn receive(socket: net.Socket, key: SiteKey) -> List<u8>? {
-  var bytes = List<u8>()
-  match tasks.limit_waits(tick, () => Udp.receive(socket, edit bytes, max_datagram_size)) {
-    :ok(_, _) => key.open(bytes)
-    :timed_out | :canceled | :refused => none
+// with the key, and if the task is canceled.
+pub fn Receiver.receive(edit self) -> List<u8>? {
+  var datagram = List<u8>()
+  match tasks.limit_waits(tick, () => Udp.receive(@socket, edit datagram, max_datagram_size)) {
+    :ok(_, _) => {}
+    :timed_out | :canceled | :refused => return none
     :closed | :malformed => fail error.other("the socket failed")
   }
+
+  message = @key.open(datagram)
+  if message is none { @warnings.report(:unsigned) }
+  message
 }

@@ -6,10 +6,11 @@ import settings
 import sockets
 import tasks
 import /share/beacon { Beacon }
-import /share/link
-import /share/sample { Speed }
-import /share/site_key { SiteKey }
+import /share/link { Receiver, Sender }
+import /share/sample { Sample, Speed }
+import /share/site_key
 import /share/timing
+import /share/warnings { Warnings }
 import ./announcer { Announcer }
 import ./monitor { Limits, Monitor }
 import ./runs
@@ -25,16 +26,23 @@ data Options is cli.Cli {
   state: cli.File,      // a small file that the server keeps between runs
 } where calm < stop, "--calm has to be below --stop"
 
-fn broadcast(sender: net.Socket, key: SiteKey, to: [settings.Peer], news: Beacon) {
-  bytes = beacon.encode(news)
-  for destination in to { _ = link.send(sender, key, destination, bytes) }
+fn next_sample(edit receiver: Receiver, edit warnings: Warnings) -> Sample? {
+  heard = sample.decode(try receiver.receive())
+  match heard {
+    none => warnings.report(:not_a_sample)
+    some(known) => if not timing.is_fresh(known.taken, timing.now()) {
+      warnings.report(:wrong_date)
+    }
+  }
+
+  heard
 }
 
 // One task does everything, so a resume can't go on being sent while the samples go unread.
-fn serve(receiver: net.Socket, key: SiteKey, limits: Limits, run: u64, send: fn(Beacon)) {
-  var monitor = Monitor.new(limits), announcer = Announcer.new(run)
+fn serve(edit receiver: Receiver, limits: Limits, run: u64, send: fn(Beacon)) {
+  var monitor = Monitor.new(limits), announcer = Announcer.new(run), warnings = Warnings.new()
   while not tasks.is_canceled() {
-    heard = if link.receive(receiver, key) is some(bytes) { sample.decode(bytes) } else { none }
+    heard = next_sample(edit receiver, edit warnings)
     now = timing.now()
     if announcer.next(monitor.step(heard, now), now) is some(news) { send(news) }
   }
@@ -47,12 +55,14 @@ fn serve(receiver: net.Socket, key: SiteKey, limits: Limits, run: u64, send: fn(
 fn main() {
   Options { listen, to, stop, calm, state } = cli.read<Options>("wind-server")
   key = site_key.from_env()
+  var sender = Sender.open(to, key)
   run = runs.begin(state.path())
   _serving = serving.begin()
-  sender = link.open_sender(to)
-  receiver = net.listen_udp(listen.host, listen.port)
+  var receiver = Receiver.open(listen, key)
   Console.line("listening on {listen}")
   _ = sockets.until_signal([:term, :int], 2s, () => {
-    serve(receiver, key, Limits { stop, calm }, run, news => broadcast(sender, key, to, news))
+    serve(edit receiver, Limits { stop, calm }, run, news => {
+      for destination in to { sender.send(destination, beacon.encode(news)) }
+    })
   })
 }

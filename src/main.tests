@@ -4,7 +4,6 @@ import server/scenarios {
   start, udp_connect_to, udp_listen_at, wait, write_bytes,
 }
 import /share/beacon { Verdict }
-import /share/sample { Sample }
 import /share/test_keys { key_setting, opened, signed }
 
 with scenarios
@@ -98,6 +97,17 @@ test "calm samples from another site don't fill a silence" {
     }
 
     expect verdict() == :no_samples
+  })
+}
+
+test "the reason that samples don't count is logged once a minute" {
+  with_server(() => {
+    stale = sample.encode(Sample { number: 1, taken: Moment.epoch(), speed: 0 })
+    (datagram, complaint) =
+      each((stale, "aren't signed"), (signed("hello"), "aren't samples"), (signed(stale), "clock"))
+    since = checkpoint()
+    for _ in 0..90 { _ = write_bytes("meter", datagram, 1s) }
+    expect since.log_lines().count(line => line.contains(complaint)) == 2
   })
 }
 

@@ -5,8 +5,8 @@ import serving
 import sockets
 import tasks
 import /share/beacon
-import /share/link
-import /share/site_key { SiteKey }
+import /share/link { Receiver }
+import /share/site_key
 import /share/timing
 import ./follower { Follower, Status }
 
@@ -23,12 +23,12 @@ fn show(words: Literal) {
   Console.line("{Moment.from_seconds(Clock.now().seconds())} {words}")
 }
 
-fn follow(socket: net.Socket, key: SiteKey) {
+fn follow(edit receiver: Receiver) {
   started = timing.now()
   var follower = Follower.new(started), shown: Status = :no_beacons, shown_at = started.steady
   show(shown.words())
   while not tasks.is_canceled() {
-    heard = if link.receive(socket, key) is some(bytes) { beacon.decode(bytes) } else { none }
+    heard = if receiver.receive() is some(bytes) { beacon.decode(bytes) } else { none }
     now = timing.now()
     status = follower.step(heard, now)
     if status != shown or now.steady - shown_at >= repeat_interval {
@@ -44,10 +44,10 @@ fn main() {
   Options { listen } = cli.read<Options>("wind-listener")
   key = site_key.from_env()
   _serving = serving.begin()
-  socket = net.listen_udp(listen.host, listen.port)
+  var receiver = Receiver.open(listen, key)
   _ = sockets.until_signal([:term, :int], 2s, () => {
     _farewell = Farewell {}
-    follow(socket, key)
+    follow(edit receiver)
   })
 }
 

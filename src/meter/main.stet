@@ -2,7 +2,7 @@
 import cli
 import io
 import settings
-import /share/link
+import /share/link { Sender }
 import /share/sample { Hundredths, Sample, Speed }
 import /share/site_key
 
@@ -24,16 +24,12 @@ fn parse_speed(line: [u8]) -> Speed? {
 // The exit code is 2 for a bad option, and 1 for any other failure.
 fn main() {
   Options { to } = cli.read<Options>("wind-meter")
-  key = site_key.from_env()
-  socket = link.open_sender([to])
-  var number = u64(0)
+  var sender = Sender.open([to], site_key.from_env()), number = u64(0)
   io.each_stdin_line(line => {
     // An unreadable line uses up a number too, so the server sees it as a gap.
     number += 1
     speed = parse_speed(line) else return Log.line("line {number} isn't a speed")
     message = sample.encode(Sample { number, taken: Clock.now(), speed })
-    for _ in 0..copies {
-      if not link.send(socket, key, to, message) { Log.line("couldn't send line {number}") }
-    }
+    for _ in 0..copies { sender.send(to, message) }
   })
 }
