@@ -1,0 +1,108 @@
+#!/usr/bin/env python3
+"""Runs the built programs on real sockets, for what a simulation can't show: a real broadcast, a
+flood, and that the README's formats are enough to talk to them."""
+import hmac, os, socket, struct, subprocess, threading, time
+
+KEY = b"the-key-of-the-test-site"
+PORT = int(os.environ["PORT"])
+BROADCAST = "127.255.255.255"  # It never leaves the loopback interface.
+SERVER, CREW, TAP = ("127.0.0.1", PORT), (BROADCAST, PORT + 1), ("127.0.0.1", PORT + 2)
+NO_SAMPLES, WINDY, SETTLING, RESUME = 1, 2, 3, 4
+children = []
+
+
+def start(program, *arguments):
+    child = subprocess.Popen([program, *arguments], env={**os.environ, "WIND_KEY": KEY.decode()},
+                             stdin=subprocess.PIPE, stdout=subprocess.PIPE, text=True, bufsize=1)
+    children.append(child)
+    return child
+
+
+def text(address):
+    return "%s:%d" % address
+
+
+def signed(message):
+    return message + hmac.digest(KEY, message, "sha256")
+
+
+def micros():
+    return time.time_ns() // 1000
+
+
+def await_line(listener, words, each_line=lambda: None):
+    deadline = time.monotonic() + 20
+    while words not in listener.stdout.readline():
+        assert time.monotonic() < deadline, f"the listener never showed {words!r}"
+        each_line()
+
+
+def await_verdict(tap, wanted):
+    deadline = time.monotonic() + 20
+    while time.monotonic() < deadline:
+        datagram = tap.recv(100)
+        magic, run, _, sent, verdict = struct.unpack(">4sQQqB", datagram[:29])
+        assert magic == b"WHB1" and datagram == signed(datagram[:29]) and sent <= micros()
+        assert verdict != RESUME
+        if verdict == wanted:
+            return run
+    raise AssertionError(f"no beacon had the verdict {wanted}")
+
+
+def flood(out):
+    junk = [os.urandom(size) for size in (0, 1, 56, 61, 512, 513, 65_507)]
+    deadline = time.monotonic() + 4
+    while time.monotonic() < deadline:
+        for datagram in junk:
+            out.sendto(datagram, SERVER)
+
+
+def main():
+    tap = socket.socket(socket.AF_INET, socket.SOCK_DGRAM)
+    tap.bind(TAP)
+    tap.settimeout(10)
+    out = socket.socket(socket.AF_INET, socket.SOCK_DGRAM)
+    out.bind(("127.0.0.1", 0))
+    out.setsockopt(socket.SOL_SOCKET, socket.SO_BROADCAST, 1)
+
+    listener = start(os.environ["BIN"] + "/listener", "--listen", text(CREW))
+    assert "STOP: no beacons" in listener.stdout.readline()
+    server = start(os.environ["PROGRAM"], "--listen", text(SERVER), "--to", text(CREW),
+                   "--to", text(TAP), "--stop", "15", "--calm", "10", "--state", "run")
+    assert "listening" in server.stdout.readline()
+    await_line(listener, "samples are missing")
+
+    meter = start(os.environ["BIN"] + "/meter", "--to", text(SERVER))
+    meter.stdin.write("4.2\n")
+    await_line(listener, "waiting for ten calm minutes")
+    await_verdict(tap, SETTLING)
+
+    out.sendto(signed(struct.pack(">4sQqI", b"WHS1", 2, micros(), 2**32 - 1)), SERVER)
+    await_line(listener, "too strong")
+    await_verdict(tap, WINDY)
+
+    # The server goes on sending beacons through a flood, and notices that samples are missing.
+    flooder = threading.Thread(target=flood, args=[out])
+    flooder.start()
+    run = await_verdict(tap, NO_SAMPLES)
+    flooder.join()
+
+    server.terminate()
+    assert server.wait(10) == 0
+
+    # Plays a later run of the server, since a real one would take ten minutes to say resume.
+    def send_resume():
+        out.sendto(signed(struct.pack(">4sQQqB", b"WHB1", run + 1, micros(), micros(), RESUME)), CREW)
+
+    await_line(listener, "RESUME", send_resume)
+    await_line(listener, "STOP: no beacons")
+    listener.terminate()
+    assert listener.stdout.read().endswith("STOP: the listener has ended\n")
+    assert listener.wait(10) == 0
+
+
+try:
+    main()
+finally:
+    for child in children:
+        child.kill()
