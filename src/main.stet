@@ -20,7 +20,7 @@ type Destinations = List<settings.Peer> where it.size > 0, "is needed"
 // Tells crews to stop or resume work, from an anemometer's samples.
 data Options is cli.Cli {
   listen: net.Address,  // where samples arrive
-  to: Destinations,     // a broadcast address or one listener's; may be repeated
+  to: Destinations,     // a broadcast address or one listener's
   stop: Speed,          // one sample at or above this speed stops work
   calm: Speed,          // ten minutes at or below this speed resume it
   state: cli.File,      // a small file that the server keeps between runs

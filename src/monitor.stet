@@ -12,15 +12,93 @@ data Reading { sample: Sample, arrived: MonotonicTime }
 
 type Phase = no_samples | windy | settling(since: Reading) | working
 
-// `latest` is the newest sample that arrived in time, until it expires.
-pub type Monitor { limits: Limits, latest: Reading? = none, phase: Phase = :no_samples }
+pub type Monitor {
+  limits: Limits,
+  latest: Reading? = none,  // the newest sample that arrived in time, until it expires
+  phase: Phase = :no_samples,
+  clock: MonotonicTime = MonotonicTime.distant_past(),  // the time of the last step
+
+  // For the claims: every sample since the server started, and those since the count last began.
+  history: ProofOnly<List<Reading>> = proof_only([]),
+  counted: ProofOnly<List<Reading>> = proof_only([]),
+}
+  claim every reading in @history { reading.arrived <= @clock }
+  claim if @phase is :settling(_) | :working {
+    is_unbroken(@counted)
+      and @latest == @counted[@counted.size - 1]
+      and (every reading in @counted { @history.has(reading) })
+  }
+  claim if @phase is :settling(since) {
+    @counted.first() == since
+      and (every reading in @counted { reading.sample.speed <= @limits.calm })
+      and (every reading in @history {
+        reading.sample.speed <= @limits.calm or reading.arrived <= since.arrived
+      })
+  }
+  claim if @phase is :working {
+    lasts_ten_minutes(@counted)
+      and (every reading in @history {
+        reading.sample.speed < @limits.stop or @clock - reading.arrived >= 10m
+      })
+  }
 
 // Nothing is kept from an earlier run, so a restart means stop and ten new minutes.
-pub fn Monitor.new(limits: Limits) -> Monitor { Monitor { limits } }
+pub fn Monitor.new(limits: Limits) -> Monitor {
+  claim result.limits == limits and result.history.is_empty() and result.phase is :no_samples
+
+  Monitor { limits }
+}
 
 // Moves on to `now`, takes in the sample that has just arrived, if any, and returns what to tell
 // the crews.
 pub fn Monitor.step(edit self, heard: Sample?, now: Instant) -> Verdict {
+  require now.steady >= @clock
+
+  claim @limits == old @limits and (result == :resume) == (@phase is :working)
+  claim @history == match heard {
+    some(sample) => old @history + [Reading { sample, arrived: now.steady }]
+    none => old @history
+  }
+
+  // A gust stops work at once, and nobody is told to resume within ten minutes of one.
+  claim if heard is some(sample) and sample.speed >= @limits.stop { result == :windy }
+  claim if result == :resume {
+    every reading in @history {
+      reading.sample.speed < @limits.stop or now.steady - reading.arrived >= 10m
+    }
+  }
+
+  // Every resume rests on ten minutes of samples with none missing, up to the last three seconds.
+  claim if result == :resume {
+    is_unbroken(@counted)
+      and lasts_ten_minutes(@counted)
+      and now.steady - @counted[@counted.size - 1].arrived <= 3s
+      and (every reading in @counted { @history.has(reading) })
+  }
+
+  // When work resumes, those were all calm, as was anything else that arrived in ten minutes.
+  claim if result == :resume and old @phase is not :working {
+    (every reading in @counted { reading.sample.speed <= @limits.calm })
+      and (every reading in @history {
+        reading.sample.speed <= @limits.calm or now.steady - reading.arrived >= 10m
+      })
+  }
+
+  // While samples come on time, work goes on below the stop speed, and resumes when it's due to.
+  claim if heard is some(sample)
+      and old @latest is some(latest)
+      and is_on_time(latest, sample, now) {
+    match old @phase {
+      :working => (result == :resume) == (sample.speed < @limits.stop)
+      :settling(_) => if sample.speed <= @limits.calm {
+        @counted == old @counted + [Reading { sample, arrived: now.steady }]
+          and (result == :resume) == lasts_ten_minutes(@counted)
+      }
+      :no_samples | :windy => if sample.speed <= @limits.calm { result == :settling }
+    }
+  }
+
+  @clock = now.steady
   if @latest is some(latest) and has_expired(latest.sample.taken, latest.arrived, now) {
     @latest = none
   }
@@ -38,7 +116,11 @@ pub fn Monitor.step(edit self, heard: Sample?, now: Instant) -> Verdict {
 
 // A sample that's late or repeated can stop work, but it never counts toward resuming it.
 fn Monitor.take_in(edit self, sample: Sample, now: Instant) {
+  proved require now.steady == @clock
+  proved require if @latest is some(latest) { now.steady - latest.arrived <= 3s }
+
   reading = Reading { sample, arrived: now.steady }
+  @history = proof_only(@history + [reading])
   is_new = is_fresh(sample.taken, now) and not is_behind(sample, @latest)
   if is_new {
     if @latest is some(latest) and not follows(sample, latest.sample) { @phase = :no_samples }
@@ -54,6 +136,8 @@ fn Monitor.take_in(edit self, sample: Sample, now: Instant) {
   if is_too_strong {
     @phase = :windy
   } else if is_new {
+    @counted =
+      proof_only(if @phase is :no_samples | :windy { [reading] } else { @counted + [reading] })
     match @phase {
       :no_samples | :windy => @phase = :settling(reading)
       :settling(since) => if spans_calm_period(since, reading) { @phase = :working }
@@ -76,4 +160,29 @@ fn follows(sample: Sample, previous: Sample) -> Bool {
 fn spans_calm_period(first: Reading, last: Reading) -> Bool {
   last.arrived - first.arrived >= calm_period
     and last.sample.taken - first.sample.taken >= calm_period
+}
+
+// ## Terms for the claims
+// These are written apart from the code and its constants, so that one slip can't change both.
+
+spec fn is_next(previous: Reading, reading: Reading) -> Bool {
+  reading.sample.number == previous.sample.number + 1
+    and 0s <= reading.sample.taken - previous.sample.taken <= 3s
+    and 0s <= reading.arrived - previous.arrived <= 3s
+}
+
+spec fn is_unbroken(readings: [Reading]) -> Bool {
+  readings.size > 0 and every i in 1..readings.size { is_next(readings[i - 1], readings[i]) }
+}
+
+spec fn lasts_ten_minutes(readings: [Reading]) -> Bool {
+  readings.first() is some(first)
+    and readings.last() is some(last)
+    and last.arrived - first.arrived >= 10m
+    and last.sample.taken - first.sample.taken >= 10m
+}
+
+spec fn is_on_time(previous: Reading, sample: Sample, now: Instant) -> Bool {
+  is_next(previous, Reading { sample, arrived: now.steady })
+    and -2s <= now.date - sample.taken <= 2s
 }
