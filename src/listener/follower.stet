@@ -19,26 +19,87 @@ pub fn Status.words(self) -> Literal {
   }
 }
 
-// The beacon that a status came from.
 data Receipt { beacon: Beacon, arrived: MonotonicTime }
 
 pub type Follower {
   status: Status = :no_beacons,
-  basis: Receipt? = none,
+  basis: Receipt? = none,  // the beacon that the status came from
   newest: Serial? = none,
-  stopped_at: MonotonicTime,
-}
+  stopped_at: MonotonicTime,  // the time of the latest startup, silence or stop beacon
+  clock: MonotonicTime,       // the time of the last step
 
-pub fn Follower.new(now: Instant) -> Follower { Follower { stopped_at: now.steady } }
+  // For the claims: every beacon since the listener started.
+  history: ProofOnly<List<Receipt>> = proof_only([]),
+}
+  claim @stopped_at <= @clock
+  claim every receipt in @history {
+    @newest is some(newest) and not is_newer(receipt.beacon.serial, newest)
+  }
+  claim if @status is :told(:resume) {
+    @basis is some(basis) and outranks_every_stop(basis, @history) and @clock - @stopped_at >= 5s
+  }
+
+pub fn Follower.new(now: Instant) -> Follower {
+  claim result.status is :no_beacons
+    and result.stopped_at == now.steady
+    and result.history.is_empty()
+
+  Follower { stopped_at: now.steady, clock: now.steady }
+}
 
 // Moves on to `now`, takes in the beacon that has just arrived, if any, and returns what to show.
 pub fn Follower.step(edit self, heard: Beacon?, now: Instant) -> Status {
+  require now.steady >= @clock
+
+  claim result == @status
+  claim @history == match heard {
+    some(beacon) => old @history + [Receipt { beacon, arrived: now.steady }]
+    none => old @history
+  }
+
+  // Any stop is shown at once.
+  claim if heard is some(beacon) and beacon.verdict is not :resume {
+    result == :told(beacon.verdict) and @stopped_at == now.steady
+  }
+
+  // A resume is only shown if one arrived in the last three seconds, and the server sent it after
+  // every stop that has been heard.
+  claim if result is :told(:resume) {
+    @basis is some(basis)
+      and now.steady - basis.arrived <= 3s
+      and outranks_every_stop(basis, @history)
+  }
+
+  // A silence counts even if only the next beacon reveals it.
+  claim if old @status is :told(:resume)
+      and old @basis is some(basis)
+      and now.steady - basis.arrived > 3s {
+    result is not :told(:resume)
+  }
+
+  // A resume that's repeated, overtaken or late neither starts work nor keeps it going.
+  claim if result is :told(:resume)
+      and not (old @status is :told(:resume) and @basis == old @basis) {
+    heard is some(beacon) and is_news(beacon, old @history, now)
+  }
+
+  // Every stop lasts five seconds, including those that the listener decides on.
+  claim if old @status is :told(:resume) and result is not :told(:resume) {
+    @stopped_at == now.steady
+  }
+
+  claim @stopped_at == old @stopped_at or @stopped_at == now.steady
+  claim if result is :told(:resume) { now.steady - @stopped_at >= 5s }
+
+  @clock = now.steady
   @notice_silence(now)
   if heard is some(beacon) { @take_in(beacon, now) }
   @status
 }
 
 fn Follower.notice_silence(edit self, now: Instant) {
+  proved require now.steady == @clock
+
   Receipt { beacon, arrived } = @basis else return
   if @status is :told(:resume) {
     if not has_expired(beacon.sent, arrived, now) { return }
@@ -53,6 +114,9 @@ fn Follower.notice_silence(edit self, now: Instant) {
 
 // A stop is obeyed however old it looks. A resume has to be the newest beacon so far, and fresh.
 fn Follower.take_in(edit self, beacon: Beacon, now: Instant) {
+  proved require now.steady == @clock
+
+  @history = proof_only(@history + [Receipt { beacon, arrived: now.steady }])
   is_newest = if @newest is some(newest) { beacon.serial.is_after(newest) } else { true }
   if is_newest { @newest = beacon.serial }
 
@@ -68,4 +132,22 @@ fn Follower.take_in(edit self, beacon: Beacon, now: Instant) {
   }
 
   @basis = Receipt { beacon, arrived: now.steady }
+}
+
+// ## Terms for the claims
+// These are written apart from the code and its constants, so that one slip can't change both.
+
+spec fn is_newer(a: Serial, b: Serial) -> Bool {
+  if a.run == b.run { a.number > b.number } else { a.run > b.run }
+}
+
+spec fn outranks_every_stop(resume: Receipt, history: [Receipt]) -> Bool {
+  resume.beacon.verdict is :resume and history.has(resume) and every receipt in history {
+    receipt.beacon.verdict is :resume or is_newer(resume.beacon.serial, receipt.beacon.serial)
+  }
+}
+
+spec fn is_news(beacon: Beacon, history: [Receipt], now: Instant) -> Bool {
+  -2s <= now.date - beacon.sent <= 2s
+    and every receipt in history { is_newer(beacon.serial, receipt.beacon.serial) }
 }
