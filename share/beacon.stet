@@ -38,3 +38,6 @@ pub fn decode(bytes: [u8]) -> Beacon? {
     verdict: try Verdict.all.first_where(verdict => verdict.code == bytes[28]),
   }
 }
+
+// A listener reads the very beacon that the server sent, so a stop can't turn into a resume.
+pub proof fn reads_back(beacon: Beacon) { claim decode(encode(beacon)) == beacon }

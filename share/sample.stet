@@ -28,3 +28,6 @@ pub fn decode(bytes: [u8]) -> Sample? {
     speed: Hundredths.units(try bytes.be32(20)),
   }
 }
+
+// The server reads the very sample that was sent, so a gust can't turn into a calm.
+pub proof fn reads_back(sample: Sample) { claim decode(encode(sample)) == sample }

@@ -10,6 +10,23 @@ pub fn Announcer.new(run: u64) -> Announcer { Announcer { serial: Serial { run, 
 
 // Returns the beacon to send now, if one is due.
 pub fn Announcer.next(edit self, verdict: Verdict, now: Instant) -> Beacon? {
+  // A verdict is only held back if the last beacon said the same, under half a second ago.
+  claim if result is none {
+    identical(self, old self)
+      and @latest is some((said, when))
+      and said == verdict
+      and now.steady - when < 500ms
+  }
+
+  claim if result is some(beacon) {
+    beacon.verdict == verdict
+      and beacon.sent == now.date
+      and beacon.serial == @serial
+      and @serial.run == old @serial.run
+      and @serial.number > old @serial.number
+      and @latest == (verdict, now.steady)
+  }
+
   if @latest is some((said, when)) and said == verdict and now.steady - when < interval {
     return none
   }
