@@ -54,7 +54,9 @@ pub fn Monitor.new(limits: Limits) -> Monitor {
 pub fn Monitor.step(edit self, heard: Sample?, now: Instant) -> Verdict {
   require now.steady >= @clock
 
-  claim @limits == old @limits and (result == :resume) == (@phase is :working)
+  claim @limits == old @limits
+  claim (result == :resume) == (@phase is :working)
+    and (result == :settling) == (@phase is :settling(_))
   claim @history == match heard {
     some(sample) => old @history + [Reading { sample, arrived: now.steady }]
     none => old @history
@@ -85,16 +87,23 @@ pub fn Monitor.step(edit self, heard: Sample?, now: Instant) -> Verdict {
   }
 
   // While samples come on time, work goes on below the stop speed, and resumes when it's due to.
-  claim if heard is some(sample)
-      and old @latest is some(latest)
-      and is_on_time(latest, sample, now) {
+  claim if heard is some(sample) and is_on_time(sample, old @latest, now) {
     match old @phase {
       :working => (result == :resume) == (sample.speed < @limits.stop)
       :settling(_) => if sample.speed <= @limits.calm {
         @counted == old @counted + [Reading { sample, arrived: now.steady }]
-          and (result == :resume) == lasts_ten_minutes(@counted)
+          and result == if lasts_ten_minutes(@counted) { :resume } else { :settling }
       }
-      :no_samples | :windy => if sample.speed <= @limits.calm { result == :settling }
+      :no_samples | :windy => if sample.speed <= @limits.calm {
+        result == :settling and @counted == [Reading { sample, arrived: now.steady }]
+      }
+    }
+  }
+
+  // The wait for the next sample changes nothing, unless it's too long or the date jumps.
+  claim if heard is none and old @latest is some(latest) {
+    if now.steady - latest.arrived <= 3s and -5s <= now.date - latest.sample.taken <= 5s {
+      @phase == old @phase and @latest == latest and @counted == old @counted
     }
   }
 
@@ -182,7 +191,11 @@ spec fn lasts_ten_minutes(readings: [Reading]) -> Bool {
     and last.sample.taken - first.sample.taken >= 10m
 }
 
-spec fn is_on_time(previous: Reading, sample: Sample, now: Instant) -> Bool {
-  is_next(previous, Reading { sample, arrived: now.steady })
-    and -2s <= now.date - sample.taken <= 2s
+spec fn is_on_time(sample: Sample, previous: Reading?, now: Instant) -> Bool {
+  -2s <= now.date - sample.taken <= 2s
+    and (if previous is some(reading) {
+      is_next(reading, Reading { sample, arrived: now.steady })
+    } else {
+      true
+    })
 }
