@@ -12,3 +12,13 @@
 4. A listener shows stop when it starts, and whenever beacons go missing.
 5. A delayed or repeated resume never overrides a newer stop.
 6. After ten calm minutes work does resume, and it goes on until there's a reason to stop.
+
+## Other rules that a user would notice
+- A speed equal to the calm speed is calm, and the calm speed has to be below the stop speed.
+- Wind between the two speeds doesn't stop work, but while work is stopped it starts the ten minutes again.
+- An anemometer that restarts, and so numbers its samples afresh, has left a gap.
+- A stop beacon that arrives late or twice still stops that crew for five seconds.
+- A server that's told to shut down sends a last stop, and a listener prints one.
+- A server doesn't start if it can't read or save its state file. If the file is missing, it numbers its run from the date. If that's lower than an earlier run, listeners show stop until they're restarted.
+- The meter rounds speeds up to two places. A line that isn't a speed is logged, and counts as a lost sample.
+- Datagrams with the wrong key, samples with a wrong date and failed sends are each logged at most once a minute.

@@ -1,3 +1,66 @@
 # Wind Hold Beacon
 
-A UDP beacon that tells crews working at height to stop or resume work, from an anemometer's samples.
+A UDP beacon that tells crews working at height to stop or resume work. One sample at or above the stop speed stops work, resuming takes ten unbroken calm minutes, and silence means stop.
+
+| Program | What it does |
+|-|-|
+| `out/main` | The server. It receives samples, and broadcasts a beacon about twice a second, and at once when its verdict changes |
+| `out/listener` | Follows the beacons, and prints a line each second and at each change |
+| `out/meter` | Sends a sample for each speed on its standard input, for an anemometer that can't send its own |
+
+## Running it
+Build with `stet release`. This runs a whole site on one machine, with a steady wind of 4.2, until Ctrl-C:
+
+    export WIND_KEY=$(od -An -N16 -tx1 /dev/urandom | tr -d ' ')
+    out/main --listen 127.0.0.1:9000 --to 127.255.255.255:9001 --stop 15 --calm 10 --state wind.run &
+    out/listener --listen 127.255.255.255:9001 &
+    while sleep 1; do echo 4.2; done | out/meter --to 127.0.0.1:9000
+
+The listener prints lines like these. `kill %1 %2` ends it and the server.
+
+    2027-01-06T08:00:00.000Z STOP: no beacons
+    2027-01-06T08:00:01.000Z STOP: waiting for ten calm minutes
+    2027-01-06T08:10:01.000Z STOP: confirming a resume
+    2027-01-06T08:10:06.000Z RESUME
+
+On a real site:
+- Give the server `--listen :9000` and the network's IPv4 broadcast address, as in `--to 192.168.1.255:9001`. Repeat `--to` for more networks or single listeners. Give each listener `--listen :9001`.
+- Give every machine the same `WIND_KEY`, of at least 16 bytes. Anyone who has it can send a resume. Each key is for one anemometer and one server.
+- Keep the clocks within a second of each other. If they're over two seconds apart, crews see stop.
+- Keep the `--state` file. It holds one number, which puts beacons in order across restarts.
+- Speeds have two decimal places, in any unit that the samples and both options share. Send a sample about once a second.
+- A listener that's killed or hung can't say stop. If its lines cease, treat that as stop.
+
+## Timing
+- The server says stop after **3 seconds** without a sample, or as soon as it sees that one was lost.
+- A listener shows stop after **3 seconds** without a new beacon. Each notices within a tenth of a second.
+- A calm sample or a resume only counts if it's dated within **2 seconds** of its receiver's clock. A gust or a stop counts however late it is.
+- A listener shows every stop for at least **5 seconds**, so a resume that was already on its way is out of date by then.
+
+## Messages
+Each datagram is one message, followed by its 32-byte HMAC-SHA-256 under `WIND_KEY`. Numbers are big-endian, and a date is a signed count of microseconds since 1970 in UTC.
+
+| Message | Fields, with their sizes in bytes |
+|-|-|
+| Sample | `WHS1` (4), number (8), date taken (8), speed in hundredths (4) |
+| Beacon | `WHB1` (4), run (8), number (8), date sent (8), verdict (1) |
+
+A sample's number rises by one with each measurement, and a sample may be sent more than once. Beacons are ordered by run, and then by number. Verdict 4 is resume. The others are stops: 1 for missing samples, 2 for wind, and 3 while the ten minutes are counted.
+
+## What's proved, and what's tested
+Proved of the server's decision (src/monitor.stet), for any samples at any times:
+- A sample at or above the stop speed gives a stop at once, and no resume for ten minutes.
+- Work only resumes on ten minutes of calm samples, by both the server's clock and the anemometer's. They all arrived since the server started, with no number skipped and no more than 3 seconds between any two.
+- It only goes on saying resume while that series stays unbroken, up to the last 3 seconds.
+- While samples come on time, work goes on below the stop speed, and resumes as soon as the calm has lasted ten minutes.
+
+Proved of the listener's decision (src/listener/follower.stet), for any beacons in any order:
+- It shows stop at startup, on any stop beacon, and when no new resume has arrived for 3 seconds. Each of those lasts at least 5 seconds.
+- It only shows a resume that's ordered after every stop it has heard, whatever the clocks say.
+- A resume that's repeated, overtaken or dated over 2 seconds away neither starts work nor keeps it going.
+
+It's also proved that both messages read back as they were written, and that a changed verdict always gives a beacon at once, with a higher number. That the steady clock never goes back is checked on every call.
+
+Only tested: the loops that join those decisions to sockets, clocks and the screen; that a listener does come to show resume; that run numbers rise through crashes and power cuts; signing; and the meter. The rules take the time as an argument, and the programs run unchanged on a simulated clock and network. test/real_sockets.py tries the built programs with a real broadcast and a flood, and slow/ten_minutes.sh waits out the real ten minutes.
+
+Two things rest on assumptions. A listener can't order a resume against a stop that it never heard, such as one from before it started, so there it relies on the dates. And the signatures use a library that no cryptographer has reviewed.

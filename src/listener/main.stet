@@ -51,5 +51,5 @@ fn main() {
   })
 }
 
-// However the listener comes to exit, its last line mustn't be a resume.
+// Keeps a resume from being the last line after a signal, or if the socket fails.
 unique type Farewell {} cleanup show("STOP: the listener has ended")
