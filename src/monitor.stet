@@ -8,7 +8,7 @@ const calm_period = 10m
 // The supervisor's two speeds.
 pub data Limits { stop: Speed, calm: Speed } where calm < stop
 
-data Reading { sample: Sample, arrived: MonotonicTime }
+data Reading { sample: Sample, arrived: Instant }
 
 type Phase = no_samples | windy | settling(since: Reading) | working
 
@@ -22,23 +22,23 @@ pub type Monitor {
   history: ProofOnly<List<Reading>> = proof_only([]),
   counted: ProofOnly<List<Reading>> = proof_only([]),
 }
-  claim every reading in @history { reading.arrived <= @clock }
+  claim every reading in @history { reading.arrived.steady <= @clock }
   claim if @phase is :settling(_) | :working {
     is_unbroken(@counted)
       and @latest == @counted[@counted.size - 1]
-      and (every reading in @counted { @history.has(reading) })
+      and (every reading in @counted { @history.has(reading) and arrived_fresh(reading) })
   }
   claim if @phase is :settling(since) {
     @counted.first() == since
       and (every reading in @counted { reading.sample.speed <= @limits.calm })
       and (every reading in @history {
-        reading.sample.speed <= @limits.calm or reading.arrived <= since.arrived
+        reading.sample.speed <= @limits.calm or reading.arrived.steady <= since.arrived.steady
       })
   }
   claim if @phase is :working {
     lasts_ten_minutes(@counted)
       and (every reading in @history {
-        reading.sample.speed < @limits.stop or @clock - reading.arrived >= 10m
+        reading.sample.speed < @limits.stop or @clock - reading.arrived.steady >= 10m
       })
   }
 
@@ -58,7 +58,7 @@ pub fn Monitor.step(edit self, heard: Sample?, now: Instant) -> Verdict {
   claim (result == :resume) == (@phase is :working)
     and (result == :settling) == (@phase is :settling(_))
   claim @history == match heard {
-    some(sample) => old @history + [Reading { sample, arrived: now.steady }]
+    some(sample) => old @history + [Reading { sample, arrived: now }]
     none => old @history
   }
 
@@ -66,7 +66,7 @@ pub fn Monitor.step(edit self, heard: Sample?, now: Instant) -> Verdict {
   claim if heard is some(sample) and sample.speed >= @limits.stop { result == :windy }
   claim if result == :resume {
     every reading in @history {
-      reading.sample.speed < @limits.stop or now.steady - reading.arrived >= 10m
+      reading.sample.speed < @limits.stop or now.steady - reading.arrived.steady >= 10m
     }
   }
 
@@ -74,15 +74,20 @@ pub fn Monitor.step(edit self, heard: Sample?, now: Instant) -> Verdict {
   claim if result == :resume {
     is_unbroken(@counted)
       and lasts_ten_minutes(@counted)
-      and now.steady - @counted[@counted.size - 1].arrived <= 3s
+      and now.steady - @counted[@counted.size - 1].arrived.steady <= 3s
       and (every reading in @counted { @history.has(reading) })
+  }
+
+  // Each of those was fresh when it arrived, so a recording of a calm day can't resume work.
+  claim if result == :resume {
+    every reading in @counted { arrived_fresh(reading) }
   }
 
   // When work resumes, those were all calm, as was anything else that arrived in ten minutes.
   claim if result == :resume and old @phase is not :working {
     (every reading in @counted { reading.sample.speed <= @limits.calm })
       and (every reading in @history {
-        reading.sample.speed <= @limits.calm or now.steady - reading.arrived >= 10m
+        reading.sample.speed <= @limits.calm or now.steady - reading.arrived.steady >= 10m
       })
   }
 
@@ -91,24 +96,24 @@ pub fn Monitor.step(edit self, heard: Sample?, now: Instant) -> Verdict {
     match old @phase {
       :working => (result == :resume) == (sample.speed < @limits.stop)
       :settling(_) => if sample.speed <= @limits.calm {
-        @counted == old @counted + [Reading { sample, arrived: now.steady }]
+        @counted == old @counted + [Reading { sample, arrived: now }]
           and result == if lasts_ten_minutes(@counted) { :resume } else { :settling }
       }
       :no_samples | :windy => if sample.speed <= @limits.calm {
-        result == :settling and @counted == [Reading { sample, arrived: now.steady }]
+        result == :settling and @counted == [Reading { sample, arrived: now }]
       }
     }
   }
 
   // The wait for the next sample changes nothing, unless it's too long or the date jumps.
   claim if heard is none and old @latest is some(latest) {
-    if now.steady - latest.arrived <= 3s and -5s <= now.date - latest.sample.taken <= 5s {
+    if now.steady - latest.arrived.steady <= 3s and -5s <= now.date - latest.sample.taken <= 5s {
       @phase == old @phase and @latest == latest and @counted == old @counted
     }
   }
 
   @clock = now.steady
-  if @latest is some(latest) and has_expired(latest.sample.taken, latest.arrived, now) {
+  if @latest is some(latest) and has_expired(latest.sample.taken, latest.arrived.steady, now) {
     @latest = none
   }
 
@@ -126,9 +131,9 @@ pub fn Monitor.step(edit self, heard: Sample?, now: Instant) -> Verdict {
 // A sample that's late or repeated can stop work, but it never counts toward resuming it.
 fn Monitor.take_in(edit self, sample: Sample, now: Instant) {
   proved require now.steady == @clock
-  proved require if @latest is some(latest) { now.steady - latest.arrived <= 3s }
+  proved require if @latest is some(latest) { now.steady - latest.arrived.steady <= 3s }
 
-  reading = Reading { sample, arrived: now.steady }
+  reading = Reading { sample, arrived: now }
   @history = proof_only(@history + [reading])
   is_new = is_fresh(sample.taken, now) and not is_behind(sample, @latest)
   if is_new {
@@ -167,17 +172,21 @@ fn follows(sample: Sample, previous: Sample) -> Bool {
 
 // Both clocks have to agree, so that neither one can shorten the wait.
 fn spans_calm_period(first: Reading, last: Reading) -> Bool {
-  last.arrived - first.arrived >= calm_period
+  last.arrived.steady - first.arrived.steady >= calm_period
     and last.sample.taken - first.sample.taken >= calm_period
 }
 
 // ## Terms for the claims
 // These are written apart from the code and its constants, so that one slip can't change both.
 
+spec fn arrived_fresh(reading: Reading) -> Bool {
+  -2s <= reading.arrived.date - reading.sample.taken <= 2s
+}
+
 spec fn is_next(previous: Reading, reading: Reading) -> Bool {
   reading.sample.number == previous.sample.number + 1
     and 0s <= reading.sample.taken - previous.sample.taken <= 3s
-    and 0s <= reading.arrived - previous.arrived <= 3s
+    and 0s <= reading.arrived.steady - previous.arrived.steady <= 3s
 }
 
 spec fn is_unbroken(readings: [Reading]) -> Bool {
@@ -187,14 +196,14 @@ spec fn is_unbroken(readings: [Reading]) -> Bool {
 spec fn lasts_ten_minutes(readings: [Reading]) -> Bool {
   readings.first() is some(first)
     and readings.last() is some(last)
-    and last.arrived - first.arrived >= 10m
+    and last.arrived.steady - first.arrived.steady >= 10m
     and last.sample.taken - first.sample.taken >= 10m
 }
 
 spec fn is_on_time(sample: Sample, previous: Reading?, now: Instant) -> Bool {
   -2s <= now.date - sample.taken <= 2s
     and (if previous is some(reading) {
-      is_next(reading, Reading { sample, arrived: now.steady })
+      is_next(reading, Reading { sample, arrived: now })
     } else {
       true
     })
