@@ -83,6 +83,16 @@ pub fn Monitor.step(edit self, heard: Sample?, now: Instant) -> Verdict {
     every reading in @counted { arrived_fresh(reading) }
   }
 
+  // A machine that has slept, or whose date has jumped, says stop and counts from nothing, though
+  // its steady clock shows no silence.
+  claim if result == :resume {
+    -5s <= now.date - @counted[@counted.size - 1].sample.taken <= 5s
+  }
+
+  claim if old @latest is some(latest) and has_lapsed(latest, now) {
+    result != :resume and if result == :settling { @counted.size == 1 }
+  }
+
   // When work resumes, those were all calm, as was anything else that arrived in ten minutes.
   claim if result == :resume and old @phase is not :working {
     (every reading in @counted { reading.sample.speed <= @limits.calm })
@@ -106,10 +116,8 @@ pub fn Monitor.step(edit self, heard: Sample?, now: Instant) -> Verdict {
   }
 
   // The wait for the next sample changes nothing, unless it's too long or the date jumps.
-  claim if heard is none and old @latest is some(latest) {
-    if now.steady - latest.arrived.steady <= 3s and -5s <= now.date - latest.sample.taken <= 5s {
-      @phase == old @phase and @latest == latest and @counted == old @counted
-    }
+  claim if heard is none and old @latest is some(latest) and not has_lapsed(latest, now) {
+    @phase == old @phase and @latest == latest and @counted == old @counted
   }
 
   @clock = now.steady
@@ -181,6 +189,10 @@ fn spans_calm_period(first: Reading, last: Reading) -> Bool {
 
 spec fn arrived_fresh(reading: Reading) -> Bool {
   -2s <= reading.arrived.date - reading.sample.taken <= 2s
+}
+
+spec fn has_lapsed(reading: Reading, now: Instant) -> Bool {
+  not (now.steady - reading.arrived.steady <= 3s and -5s <= now.date - reading.sample.taken <= 5s)
 }
 
 spec fn is_next(previous: Reading, reading: Reading) -> Bool {

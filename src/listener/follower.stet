@@ -70,10 +70,11 @@ pub fn Follower.step(edit self, heard: Beacon?, now: Instant) -> Status {
       and outranks_every_stop(basis, @history)
   }
 
-  // A silence counts even if only the next beacon reveals it.
-  claim if old @status is :told(:resume)
-      and old @basis is some(basis)
-      and now.steady - basis.arrived > 3s {
+  // Nor is one shown that's over five seconds from the date, as it is when a machine has slept.
+  claim if result is :told(:resume) { @basis is some(basis) and not has_lapsed(basis, now) }
+
+  // A silence or a sleep counts even if only the next beacon reveals it.
+  claim if old @status is :told(:resume) and old @basis is some(basis) and has_lapsed(basis, now) {
     result is not :told(:resume)
   }
 
@@ -139,6 +140,10 @@ fn Follower.take_in(edit self, beacon: Beacon, now: Instant) {
 
 spec fn is_newer(a: Serial, b: Serial) -> Bool {
   if a.run == b.run { a.number > b.number } else { a.run > b.run }
+}
+
+spec fn has_lapsed(receipt: Receipt, now: Instant) -> Bool {
+  not (now.steady - receipt.arrived <= 3s and -5s <= now.date - receipt.beacon.sent <= 5s)
 }
 
 spec fn outranks_every_stop(resume: Receipt, history: [Receipt]) -> Bool {
