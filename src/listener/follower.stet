@@ -32,6 +32,7 @@ pub type Follower {
   history: ProofOnly<List<Receipt>> = proof_only([]),
 }
   claim @stopped_at <= @clock
+  claim (@basis is none) == (@status is :no_beacons)
   claim every receipt in @history {
     @newest is some(newest) and not is_newer(receipt.beacon.serial, newest)
   }
@@ -89,6 +90,11 @@ pub fn Follower.step(edit self, heard: Beacon?, now: Instant) -> Status {
     @stopped_at == now.steady
   }
 
+  // A silence starts those five seconds again, whatever was being shown.
+  claim if old @basis is some(basis) and now.steady - basis.arrived > 3s {
+    @stopped_at == now.steady
+  }
+
   claim @stopped_at == old @stopped_at or @stopped_at == now.steady
   claim if result is :told(:resume) { now.steady - @stopped_at >= 5s }
 
@@ -102,15 +108,19 @@ fn Follower.notice_silence(edit self, now: Instant) {
   proved require now.steady == @clock
 
   Receipt { beacon, arrived } = @basis else return
-  if @status is :told(:resume) {
-    if not has_expired(beacon.sent, arrived, now) { return }
-    @stopped_at = now.steady
-  } else if now.steady - arrived <= max_silence {
-    return
+
+  // Only a resume's date has been checked, so any other status goes by the steady clock alone.
+  is_silent = if @status is :told(:resume) {
+    has_expired(beacon.sent, arrived, now)
+  } else {
+    now.steady - arrived > max_silence
   }
 
-  @status = :no_beacons
-  @basis = none
+  if is_silent {
+    @status = :no_beacons
+    @basis = none
+    @stopped_at = now.steady
+  }
 }
 
 // A stop is obeyed however old it looks. A resume has to be the newest beacon so far, and fresh.

@@ -113,6 +113,25 @@ test "a delayed resume doesn't override the stop at startup or after a silence" 
   expect rig.deliver(delayed) != resume
 }
 
+test "a silence is held for five seconds even if the crew was already stopped" {
+  var rig = working()
+  _ = rig.tell(any_stop())
+  _ = rig.wait(2500ms)
+  if each(true, false) { expect rig.tell(:resume) == :confirming }
+  _ = rig.wait(2900ms)
+  delayed = rig.issue(:resume)
+  expect rig.wait(200ms) == :no_beacons
+  expect rig.deliver(delayed) == :confirming
+}
+
+test "resumes that come four seconds apart never start work" {
+  var rig = working()
+  for _ in 0..10 {
+    rig.elapsed += 4s
+    expect rig.tell(:resume) == :confirming
+  }
+}
+
 test "a resume with a wrong date isn't shown, and a right one still can be" {
   var rig = Rig {}
   _ = rig.wait(1m)
