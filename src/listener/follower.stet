@@ -36,6 +36,9 @@ pub type Follower {
   claim every receipt in @history {
     @newest is some(newest) and not is_newer(receipt.beacon.serial, newest)
   }
+  claim if @newest is some(newest) {
+    any receipt in @history { receipt.beacon.serial == newest }
+  }
   claim if @status is :told(:resume) {
     @basis is some(basis) and outranks_every_stop(basis, @history) and @clock - @stopped_at >= 5s
   }
@@ -98,6 +101,25 @@ pub fn Follower.step(edit self, heard: Beacon?, now: Instant) -> Status {
   claim @stopped_at == old @stopped_at or @stopped_at == now.steady
   claim if result is :told(:resume) { now.steady - @stopped_at >= 5s }
 
+  // Work does resume. Each new resume is followed, and shown once those five seconds are up.
+  claim if heard is some(beacon)
+      and beacon.verdict is :resume
+      and is_news(beacon, old @history, now) {
+    @basis == Receipt { beacon, arrived: now.steady }
+      and result == if now.steady - @stopped_at >= 5s { :told(:resume) } else { :confirming }
+  }
+
+  // Only a stop or a silence starts the five seconds again, or ends work.
+  claim if not gives_reason_to_stop(heard, old @basis, now) {
+    @stopped_at == old @stopped_at
+      and if old @status is :told(:resume) | :confirming {
+        (result == old @status and @basis == old @basis)
+          or (heard is some(beacon) and is_news(beacon, old @history, now))
+      }
+  }
+
+  claim never panics
+
   @clock = now.steady
   @notice_silence(now)
   if heard is some(beacon) { @take_in(beacon, now) }
@@ -154,6 +176,11 @@ spec fn is_newer(a: Serial, b: Serial) -> Bool {
 
 spec fn has_lapsed(receipt: Receipt, now: Instant) -> Bool {
   not (now.steady - receipt.arrived <= 3s and -5s <= now.date - receipt.beacon.sent <= 5s)
+}
+
+spec fn gives_reason_to_stop(heard: Beacon?, basis: Receipt?, now: Instant) -> Bool {
+  (heard is some(beacon) and beacon.verdict is not :resume)
+    or (basis is some(receipt) and has_lapsed(receipt, now))
 }
 
 spec fn outranks_every_stop(resume: Receipt, history: [Receipt]) -> Bool {
