@@ -23,6 +23,7 @@ pub type Monitor {
   counted: ProofOnly<List<Reading>> = proof_only([]),
 }
   claim every reading in @history { reading.arrived.steady <= @clock }
+  claim if @latest is some(latest) { @history.has(latest) and arrived_fresh(latest) }
   claim if @phase is :settling(_) | :working {
     is_unbroken(@counted)
       and @latest == @counted[@counted.size - 1]
@@ -115,10 +116,25 @@ pub fn Monitor.step(edit self, heard: Sample?, now: Instant) -> Verdict {
     }
   }
 
-  // The wait for the next sample changes nothing, unless it's too long or the date jumps.
-  claim if heard is none and old @latest is some(latest) and not has_lapsed(latest, now) {
-    @phase == old @phase and @latest == latest and @counted == old @counted
+  // Nothing can hold up the count for good. After any gap, the next fresh sample is the one to
+  // follow, and if it's calm it begins the ten minutes.
+  claim if heard is some(sample) and is_news(sample, old @latest, now) {
+    @latest == Reading { sample, arrived: now }
+      and if sample.speed <= @limits.calm { result is :settling | :resume }
   }
+
+  // The wait for the next sample changes nothing, unless it's too long or the date jumps. Nor does
+  // a repeated or late sample that's too weak to matter.
+  claim if old @latest is some(latest) and not has_lapsed(latest, now) {
+    if heard is none
+        or (heard is some(sample)
+          and not is_news(sample, latest, now)
+          and is_harmless(sample.speed, old @phase, @limits)) {
+      @phase == old @phase and @latest == latest and @counted == old @counted
+    }
+  }
+
+  claim never panics
 
   @clock = now.steady
   if @latest is some(latest) and has_expired(latest.sample.taken, latest.arrived.steady, now) {
@@ -219,4 +235,19 @@ spec fn is_on_time(sample: Sample, previous: Reading?, now: Instant) -> Bool {
     } else {
       true
     })
+}
+
+// It's fresh, and later than any sample that still counts.
+spec fn is_news(sample: Sample, previous: Reading?, now: Instant) -> Bool {
+  arrived_fresh(Reading { sample, arrived: now })
+    and (if previous is some(reading) and not has_lapsed(reading, now) {
+      sample.taken > reading.sample.taken
+        or (sample.taken == reading.sample.taken and sample.number > reading.sample.number)
+    } else {
+      true
+    })
+}
+
+spec fn is_harmless(speed: Speed, phase: Phase, limits: Limits) -> Bool {
+  speed <= limits.calm or (phase is :working and speed < limits.stop)
 }
