@@ -8,7 +8,8 @@ import tasks
 import ./site_key { SiteKey }
 import ./warnings { Warnings }
 
-// A send only waits if the system's buffer is full, and a late message is of no use.
+// A send only waits if the system's buffer is full, and a late message is of no use. The server
+// reads no samples meanwhile, so this is also the longest that a stall can delay a stop.
 const send_timeout = 100ms
 
 // The longest that `receive` waits, and so the longest that a silence can go unnoticed.
@@ -16,15 +17,16 @@ const tick = 100ms
 
 const max_datagram_size = 512
 
-pub type Sender { socket: net.Socket, key: SiteKey, warnings: Warnings = Warnings.new() }
+// Each destination has its own socket, since one that's stalled fills its socket's buffer.
+type Route { to: settings.Peer, socket: net.Socket }
 
-// Opens a socket that can send to each of `destinations`, even if it's a broadcast address. Names
-// are refused, because looking one up could hold back a stop.
-pub fn Sender.open(destinations: [settings.Peer], take key: SiteKey) -> Sender {
-  for to in destinations {
-    if addr.parse(to.host) is not some(:v4(_)) {
-      fail settings.invalid("--to", "has to be an IPv4 address and a port")
-    }
+pub type Sender { routes: List<Route>, key: SiteKey, warnings: Warnings = Warnings.new() }
+
+// Opens a route to `to`, even if it's a broadcast address. A name is refused, because looking it up
+// could hold back a stop.
+fn Route.open(to: settings.Peer) -> Route {
+  if addr.parse(to.host) is not some(:v4(_)) {
+    fail settings.invalid("--to", "has to be an IPv4 address and a port")
   }
 
   :ok(socket) = Datagrams.open(:ipv4) else fail error.other("couldn't open a socket")
@@ -32,15 +34,26 @@ pub fn Sender.open(destinations: [settings.Peer], take key: SiteKey) -> Sender {
     fail error.other("couldn't allow broadcasts: {reason}")
   }
 
-  Sender { socket, key }
+  Route { to, socket }
 }
 
-// A message that can't be sent is only logged, since its receiver takes silence for a stop.
-pub fn Sender.send(edit self, to: settings.Peer, message: [u8]) {
+fn Route.send(self, datagram: [u8]) -> Udp.send {
+  tasks.limit_waits(send_timeout, () => Udp.send(@socket, @to.host, @to.port, datagram))
+}
+
+pub fn Sender.open(destinations: [settings.Peer], take key: SiteKey) -> Sender {
+  Sender { routes: destinations.map(to => Route.open(to)), key }
+}
+
+// Sends to all the destinations at once, so that none waits for another. A message that can't be
+// sent is only logged, since its receiver takes silence for a stop.
+pub fn Sender.send(edit self, message: [u8]) {
   datagram = @key.sign(message)
-  outcome = tasks.limit_waits(send_timeout, () => Udp.send(@socket, to.host, to.port, datagram))
-  if outcome is not :sent and not tasks.is_canceled() {
-    @warnings.report(:not_sent("{to.host}:{to.port}"))
+  outcomes = tasks.map(@routes, route => route.send(datagram))
+  for i, route in @routes {
+    if outcomes[i] is not :sent and not tasks.is_canceled() {
+      @warnings.report(:not_sent("{route.to.host}:{route.to.port}"))
+    }
   }
 }
 

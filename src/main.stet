@@ -61,8 +61,6 @@ fn main() {
   var receiver = Receiver.open(listen, key)
   Console.line("listening on {listen}")
   _ = sockets.until_signal([:term, :int], 2s, () => {
-    serve(edit receiver, Limits { stop, calm }, run, news => {
-      for destination in to { sender.send(destination, beacon.encode(news)) }
-    })
+    serve(edit receiver, Limits { stop, calm }, run, news => sender.send(beacon.encode(news)))
   })
 }

@@ -5,13 +5,15 @@ import server/scenarios {
 }
 import /share/beacon { Verdict }
 import /share/test_keys { key_setting, opened, signed }
+import /share/troubled_udp { Faults, Trouble, TroubledUdp }
 
-with scenarios
+with scenarios, Trouble = Faults {}, Udp = TroubledUdp {}
 
 const good_arguments = "--listen 127.0.0.1:8090 --to 127.0.0.1:9001 --stop 15 --calm 10 --state run"
 
-fn with_server(scene: fn()) {
-  scenarios.run(main, settings: [key_setting] + good_arguments.words().list(), () => {
+fn with_server(first_arguments: Str = "", scene: fn()) {
+  arguments = "{key_setting} {first_arguments} {good_arguments}"
+  scenarios.run(main, settings: arguments.words().list(), () => {
     udp_listen_at("meter", 9002)
     udp_connect_to("meter", 8090)
     udp_listen_at("crew", 9001)
@@ -75,6 +77,30 @@ test "work resumes after ten calm minutes, and a gust stops it without waiting f
     expect next_beacon()?.verdict == :resume
     meter.send(15)
     expect next_beacon(1ms)?.verdict == :windy
+  })
+}
+
+test "sends that stall don't hold back a stop from the other crews" {
+  others = List.filled_by(each(1, 20), i => "--to 127.0.0.1:{9100 + i}")
+  with_server(others.join(" "), () => {
+    var meter = Meter {}
+    meter.settle()
+    since = checkpoint()
+    Trouble.stall_from(9100)
+    wait(1s)
+    expect verdict() == :resume
+
+    // A gust may come while a beacon is being sent, so try one at each point of the cycle.
+    for step in 0..24 {
+      meter.send(15)
+      wait(105ms)
+      expect verdict() == :windy
+      meter.send(10)
+      wait(200ms + 30ms * step)
+      expect verdict() == :settling
+    }
+
+    expect since.was_logged("couldn't send to 127.0.0.1:9100")
   })
 }
 

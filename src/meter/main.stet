@@ -30,6 +30,6 @@ fn main() {
     number += 1
     speed = parse_speed(line) else return Log.line("line {number} isn't a speed")
     message = sample.encode(Sample { number, taken: Clock.now(), speed })
-    for _ in 0..copies { sender.send(to, message) }
+    for _ in 0..copies { sender.send(message) }
   })
 }
