@@ -1,5 +1,6 @@
 // Sends and receives messages, each in a datagram that's signed with the site's key.
 import addr
+import cost
 import error
 import net
 import settings
@@ -37,10 +38,6 @@ fn Route.open(to: settings.Peer) -> Route {
   Route { to, socket }
 }
 
-fn Route.send(self, datagram: [u8]) -> Udp.send {
-  tasks.limit_waits(send_timeout, () => Udp.send(@socket, @to.host, @to.port, datagram))
-}
-
 pub fn Sender.open(destinations: [settings.Peer], take key: SiteKey) -> Sender {
   Sender { routes: destinations.map(to => Route.open(to)), key }
 }
@@ -48,8 +45,14 @@ pub fn Sender.open(destinations: [settings.Peer], take key: SiteKey) -> Sender {
 // Sends to all the destinations at once, so that none waits for another. A message that can't be
 // sent is only logged, since its receiver takes silence for a stop.
 pub fn Sender.send(edit self, message: [u8]) {
+  claim cost.wait_time() <= 100ms
+  claim Udp.send.calls.size == @routes.size
+
   datagram = @key.sign(message)
-  outcomes = tasks.map(@routes, route => route.send(datagram))
+  outcomes = tasks.limit_waits(send_timeout, () => {
+    tasks.map(@routes, route => Udp.send(route.socket, route.to.host, route.to.port, datagram))
+  })
+
   for i, route in @routes {
     if outcomes[i] is not :sent and not tasks.is_canceled() {
       @warnings.report(:not_sent("{route.to.host}:{route.to.port}"))
@@ -66,6 +69,16 @@ pub fn Receiver.open(address: net.Address, take key: SiteKey) -> Receiver {
 // Returns the next message. It returns none after a quiet tick, for a datagram that isn't signed
 // with the key, and if the task is canceled.
 pub fn Receiver.receive(edit self) -> List<u8>? {
+  // The socket's trouble only ends the program if it's closed or broken.
+  claim fails == last Udp.receive returned :closed | :malformed
+
+  // Nothing is returned but what the key has opened.
+  claim if succeeds and result is some(message) {
+    last SiteKey.open returned opened and opened == message
+  }
+
+  claim cost.wait_time() <= 100ms
+
   var datagram = List<u8>()
   match tasks.limit_waits(tick, () => Udp.receive(@socket, edit datagram, max_datagram_size)) {
     :ok(_, _) => {}

@@ -104,6 +104,36 @@ test "sends that stall don't hold back a stop from the other crews" {
   })
 }
 
+test "a receive or a send that's refused leaves the server running" {
+  with_server(() => {
+    var meter = Meter {}
+    meter.settle()
+    since = checkpoint()
+    if each(true, false) {
+      Udp.receive.answer_next(:refused)
+    } else {
+      Udp.send.answer_next(:refused)
+    }
+
+    wait(1500ms)
+    meter.send(10)
+    expect verdict() == :resume
+    meter.send(15)
+    expect verdict() == :windy and since.exit_codes().is_empty()
+  })
+}
+
+test "a server whose socket has failed exits" {
+  with_server(() => {
+    var meter = Meter {}
+    meter.settle()
+    since = checkpoint()
+    Udp.receive.answer_next(each(:closed, :malformed))
+    wait(200ms)
+    expect since.exit_codes() == [1] and since.was_logged("the socket failed")
+  })
+}
+
 test "silence stops work" {
   with_server(() => {
     var meter = Meter {}

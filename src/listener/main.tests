@@ -90,3 +90,23 @@ test "the last line is stop" {
     expect shown(since).last() == "STOP: the listener has ended" and since.exit_codes() == [0]
   })
 }
+
+test "a receive that's refused leaves the listener running" {
+  with_listener(since => {
+    resume(since)
+    Udp.receive.answer_next(:refused)
+    wait(1s)
+    expect shown(since).last() == "RESUME"
+    send(datagram(20, :windy))
+    expect shown(since).last() == "STOP: the wind is too strong" and since.exit_codes().is_empty()
+  })
+}
+
+test "the last line is stop if the socket fails" {
+  with_listener(since => {
+    resume(since)
+    Udp.receive.answer_next(each(:closed, :malformed))
+    wait(200ms)
+    expect shown(since).last() == "STOP: the listener has ended" and since.exit_codes() == [1]
+  })
+}
