@@ -5,7 +5,7 @@ import serving
 import settings
 import sockets
 import tasks
-import /share/beacon { Beacon }
+import /share/beacon
 import /share/link { Receiver, Sender }
 import /share/sample { Sample, Speed }
 import /share/site_key
@@ -26,6 +26,36 @@ data Options is cli.Cli {
   state: cli.File,      // a small file that the server keeps between runs
 } where calm < stop, "--calm has to be below --stop"
 
+// Only the announcer's beacons are sent, and it's only told to resume if the monitor just said so.
+claim never uses Udp.send except [Sender.send]
+
+claim before Sender.send(_, message) {
+  last Announcer.next returned some(news) and message == beacon.encode(news)
+}
+
+claim before Announcer.next(_, verdict, now) {
+  verdict != :resume or (last Monitor.step(_, _, decided) returned :resume and decided == now)
+}
+
+// Beacons carry the run number that was saved.
+claim before Announcer.new(run) { last runs.begin returned saved and run == saved }
+
+// The monitor is given the supervisor's speeds, the sample that was just received, and the time.
+claim before Monitor.new(limits) {
+  last cli.read<Options>(_, _, _, _, _) returned options
+    and limits.stop == options.stop
+    and limits.calm == options.calm
+}
+
+claim before Monitor.step(_, heard, now) {
+  (last timing.now returned time and time == now)
+    and (last Receiver.receive returned message
+      and heard == match message {
+        some(bytes) => sample.decode(bytes)
+        none => none
+      })
+}
+
 fn next_sample(edit receiver: Receiver, edit warnings: Warnings) -> Sample? {
   heard = sample.decode(try receiver.receive())
   match heard {
@@ -39,16 +69,36 @@ fn next_sample(edit receiver: Receiver, edit warnings: Warnings) -> Sample? {
 }
 
 // One task does everything, so a resume can't go on being sent while the samples go unread.
-fn serve(edit receiver: Receiver, limits: Limits, run: u64, send: fn(Beacon)) {
+fn serve(edit receiver: Receiver, edit sender: Sender, limits: Limits, run: u64) {
+  // Nothing more is received until the last message has been decided on, and any beacon that's due
+  // for that verdict has been sent.
+  claim before Receiver.receive(_) {
+    Receiver.receive.calls.size == Monitor.step.calls.size
+      and Monitor.step.calls.size == Announcer.next.calls.size
+  }
+
+  claim before Receiver.receive(_) {
+    (if last Monitor.step returned verdict {
+      last Announcer.next(_, said, _) returned _ and said == verdict
+    })
+      and (if last Announcer.next returned some(news) {
+        last Sender.send(_, message) returned _ and message == beacon.encode(news)
+      })
+  }
+
   var monitor = Monitor.new(limits), announcer = Announcer.new(run), warnings = Warnings.new()
   while not tasks.is_canceled() {
     heard = next_sample(edit receiver, edit warnings)
     now = timing.now()
-    if announcer.next(monitor.step(heard, now), now) is some(news) { send(news) }
+    if announcer.next(monitor.step(heard, now), now) is some(news) {
+      sender.send(beacon.encode(news))
+    }
   }
 
   // Listeners would notice the silence, but this tells them sooner.
-  if announcer.next(:no_samples, timing.now()) is some(news) { as_cleanup(() => send(news)) }
+  if announcer.next(:no_samples, timing.now()) is some(news) {
+    as_cleanup(() => sender.send(beacon.encode(news)))
+  }
 }
 
 // The exit code is 2 for a bad option, and 1 for any other failure.
@@ -61,6 +111,6 @@ fn main() {
   var receiver = Receiver.open(listen, key)
   Console.line("listening on {listen}")
   _ = sockets.until_signal([:term, :int], 2s, () => {
-    serve(edit receiver, Limits { stop, calm }, run, news => sender.send(beacon.encode(news)))
+    serve(edit receiver, edit sender, Limits { stop, calm }, run)
   })
 }

@@ -3,7 +3,7 @@ import server/scenarios {
   checkpoint, kill, move_clock, power_loss, read_file, remove_file, run_command, send_sigterm,
   start, udp_connect_to, udp_listen_at, wait, write_bytes,
 }
-import /share/beacon { Verdict }
+import /share/beacon { Beacon, Verdict }
 import /share/test_keys { key_setting, opened, signed }
 import /share/troubled_udp { Faults, Trouble, TroubledUdp }
 
