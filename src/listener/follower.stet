@@ -11,6 +11,8 @@ const hold = 5s
 pub type Status = no_beacons | out_of_date | confirming | told(Verdict)
 
 pub fn Status.words(self) -> Literal {
+  claim if self is :told(:resume) { result == "RESUME" } else { result.starts_with("STOP: ") }
+
   match self {
     :no_beacons => "STOP: no beacons"
     :out_of_date => "STOP: the beacons are out of date, or a clock is wrong"

@@ -19,15 +19,44 @@ data Options is cli.Cli {
   listen: net.Address,  // where beacons arrive; use :PORT for broadcasts
 }
 
+// Apart from the help, every line goes through `show`.
+claim never uses Stdout except [show, cli.read]
+
+// The follower is given the beacon that was just received, and the time.
+claim before Follower.step(_, heard, now) {
+  (last timing.now returned time and time == now)
+    and (last Receiver.receive returned message
+      and heard == match message {
+        some(bytes) => beacon.decode(bytes)
+        none => none
+      })
+}
+
 fn show(words: Literal) {
   Console.line("{Moment.from_seconds(Clock.now().seconds())} {words}")
 }
 
 fn follow(edit receiver: Receiver) {
+  // Every line says stop, unless the follower has just decided on a resume.
+  claim before show(words) {
+    words.starts_with("STOP: ") or last Follower.step returned :told(:resume)
+  }
+
+  // Nothing more is received until the last message has been decided on, and the latest line shows
+  // that decision.
+  claim before Receiver.receive(_) {
+    Receiver.receive.calls.size == Follower.step.calls.size
+      and (if last Follower.step returned status {
+        last show(words) returned _ and words == status.words()
+      })
+  }
+
   started = timing.now()
   var follower = Follower.new(started), shown: Status = :no_beacons, shown_at = started.steady
   show(shown.words())
   while not tasks.is_canceled() {
+    invariant last show(words) returned _ and words == shown.words()
+
     heard = if receiver.receive() is some(bytes) { beacon.decode(bytes) } else { none }
     now = timing.now()
     status = follower.step(heard, now)
