@@ -21,14 +21,14 @@ fn with_server(first_arguments: Str = "", scene: fn()) {
   })
 }
 
-fn next_beacon(timeout: Duration = 1s) -> Beacon? {
-  datagram = write_bytes("crew", [], timeout).bytes()
+fn next_beacon(timeout: Duration = 1s, crew: Str = "crew") -> Beacon? {
+  datagram = write_bytes(crew, [], timeout).bytes()
   if datagram.is_empty() { none } else { beacon.decode(opened(datagram)) }
 }
 
-fn waiting_beacons() -> List<Beacon> {
+fn waiting_beacons(crew: Str = "crew") -> List<Beacon> {
   var beacons = List<Beacon>()
-  while next_beacon(1ms) is some(news) { beacons.push(news) }
+  while next_beacon(1ms, crew) is some(news) { beacons.push(news) }
   beacons
 }
 
@@ -77,6 +77,16 @@ test "work resumes after ten calm minutes, and a gust stops it without waiting f
     expect next_beacon()?.verdict == :resume
     meter.send(15)
     expect next_beacon(1ms)?.verdict == :windy
+  })
+}
+
+test "every destination gets the same beacons" {
+  with_server("--to 127.0.0.1:9003 --to 127.0.0.1:9004", () => {
+    udp_listen_at("roof", 9003)
+    udp_listen_at("crane", 9004)
+    wait(1s)
+    latest = waiting_beacons().last() else panic("no beacon came")
+    for crew in ["roof", "crane"] { expect waiting_beacons(crew).has(latest) }
   })
 }
 

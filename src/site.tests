@@ -87,6 +87,29 @@ test "losing the anemometer or the server's power costs ten minutes" {
   })
 }
 
+test "a server that has hung says stop when it goes on, and that costs ten minutes" {
+  with_site(site => {
+    site.settle()
+    main_host().pause(10s)
+    site.blow("8", seconds: 4)
+    expect site.working_crews() == 0
+    site.blow("8", seconds: 4)
+    site.settle()
+  })
+}
+
+test "a listener that has hung doesn't show the resumes that piled up meanwhile" {
+  with_site(site => {
+    site.settle()
+    host("roof").pause(20s)
+    site.blow("8", seconds: 10)
+    site.blow("20", seconds: 1)
+    resumes = site.resumes_shown()
+    site.blow("8", seconds: 20)
+    expect site.resumes_shown() == resumes and site.working_crews() == 0
+  })
+}
+
 test "a crew whose clock is wrong stops" {
   with_site(site => {
     site.settle()

@@ -1,4 +1,4 @@
-import server/scenarios { run_command, udp_listen_at, write_bytes }
+import server/scenarios { checkpoint, run_command, start_command, udp_listen_at, wait, write_bytes }
 import /share/test_keys { key_setting, opened }
 
 test "speeds are rounded up" {
@@ -27,5 +27,17 @@ test "each line is sent twice, and an unreadable one leaves a gap" with scenario
     }
 
     expect received == ["1: 4.50", "1: 4.50", "3: 16.00", "3: 16.00"]
+  })
+}
+
+test "a sample is dated when its line arrives" with scenarios {
+  scenarios.run(main, autostart: false, () => {
+    udp_listen_at("server", 9000)
+    meter = start_command("{key_setting} --to 127.0.0.1:9000")
+    wait(1m)
+    typed = Moment.from_ms(checkpoint().at)
+    meter.type_text("4.5\n")
+    heard = sample.decode(opened(write_bytes("server", [], 1s).bytes())) else panic("not a sample")
+    expect 0s <= heard.taken - typed <= 10ms
   })
 }
