@@ -1,7 +1,7 @@
 // These tests run the real server on a simulated network and clock.
 import server/scenarios {
   checkpoint, kill, move_clock, power_loss, read_file, remove_file, run_command, send_sigterm,
-  start, udp_connect_to, udp_listen_at, wait, write_bytes,
+  start, start_command, udp_connect_to, udp_listen_at, wait, write_bytes,
 }
 import /share/beacon { Beacon, Verdict }
 import /share/test_keys { key_setting, opened, signed }
@@ -194,6 +194,20 @@ test "a shutdown says stop" {
     since = checkpoint()
     send_sigterm()
     expect verdict() == :no_samples and since.exit_codes() == [0]
+  })
+}
+
+test "Ctrl-C sends a last stop too" {
+  scenarios.run(main, autostart: false, () => {
+    udp_listen_at("meter", 9002)
+    udp_listen_at("crew", 9001)
+    server = start_command("{key_setting} {good_arguments}")
+    wait(1s)
+    udp_connect_to("meter", 8090)
+    var meter = Meter {}
+    meter.settle()
+    server.signal(:int)
+    expect server.wait_for_exit(1s) == 0 and verdict() == :no_samples
   })
 }
 

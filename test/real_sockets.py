@@ -1,7 +1,7 @@
 #!/usr/bin/env python3
-"""Runs the built programs on real sockets, for what a simulation can't show: a real broadcast, a
-flood, and that the README's formats are enough to talk to them."""
-import hmac, os, socket, struct, subprocess, threading, time
+"""Runs the built programs on real sockets, for what a simulation can't show: a real broadcast,
+floods, a log that nobody reads, and that the README's formats are enough to talk to them."""
+import contextlib, hmac, os, socket, struct, subprocess, threading, time
 
 KEY = b"the-key-of-the-test-site"
 PORT = int(os.environ["PORT"])
@@ -11,9 +11,10 @@ NO_SAMPLES, WINDY, SETTLING, RESUME = 1, 2, 3, 4
 children = []
 
 
-def start(program, *arguments):
+def start(program, *arguments, log=None):
     child = subprocess.Popen([program, *arguments], env={**os.environ, "WIND_KEY": KEY.decode()},
-                             stdin=subprocess.PIPE, stdout=subprocess.PIPE, text=True, bufsize=1)
+                             stdin=subprocess.PIPE, stdout=subprocess.PIPE, stderr=log,
+                             text=True, bufsize=1)
     children.append(child)
     return child
 
@@ -49,12 +50,36 @@ def await_verdict(tap, wanted):
     raise AssertionError(f"no beacon had the verdict {wanted}")
 
 
-def flood(out):
-    junk = [os.urandom(size) for size in (0, 1, 56, 61, 512, 513, 65_507)]
-    deadline = time.monotonic() + 4
-    while time.monotonic() < deadline:
-        for datagram in junk:
-            out.sendto(datagram, SERVER)
+@contextlib.contextmanager
+def flood(out, address, sizes):
+    """Sends junk throughout the block, and fails if the block only ends once the junk has."""
+    junk, done = [os.urandom(size) for size in sizes], threading.Event()
+    deadline = time.monotonic() + 15
+
+    def send():
+        while not done.is_set() and time.monotonic() < deadline:
+            for datagram in junk:
+                out.sendto(datagram, address)
+
+    flooder = threading.Thread(target=send)
+    flooder.start()
+    try:
+        yield
+        assert time.monotonic() < deadline, "the flood held back a stop"
+    finally:
+        done.set()
+        flooder.join()
+
+
+def full_pipe():
+    """Returns the end of a pipe that has no room, and that's never read."""
+    _, end = os.pipe()
+    os.set_blocking(end, False)
+    with contextlib.suppress(BlockingIOError):
+        while True:
+            os.write(end, b"x")
+    os.set_blocking(end, True)
+    return end
 
 
 def main():
@@ -68,7 +93,8 @@ def main():
     listener = start(os.environ["BIN"] + "/listener", "--listen", text(CREW))
     assert "STOP: no beacons" in listener.stdout.readline()
     server = start(os.environ["PROGRAM"], "--listen", text(SERVER), "--to", text(CREW),
-                   "--to", text(TAP), "--stop", "15", "--calm", "10", "--state", "run")
+                   "--to", text(TAP), "--stop", "15", "--calm", "10", "--state", "run",
+                   log=full_pipe())
     assert "listening" in server.stdout.readline()
     await_line(listener, "samples are missing")
 
@@ -81,11 +107,10 @@ def main():
     await_line(listener, "too strong")
     await_verdict(tap, WINDY)
 
-    # The server goes on sending beacons through a flood, and notices that samples are missing.
-    flooder = threading.Thread(target=flood, args=[out])
-    flooder.start()
-    run = await_verdict(tap, NO_SAMPLES)
-    flooder.join()
+    # The server goes on sending beacons through a flood, and notices that samples are missing,
+    # though its warning about the flood can't be written.
+    with flood(out, SERVER, sizes=(0, 1, 56, 61, 512, 513, 65_507)):
+        run = await_verdict(tap, NO_SAMPLES)
 
     server.terminate()
     assert server.wait(10) == 0
@@ -95,7 +120,11 @@ def main():
         out.sendto(signed(struct.pack(">4sQQqB", b"WHB1", run + 1, micros(), micros(), RESUME)), CREW)
 
     await_line(listener, "RESUME", send_resume)
-    await_line(listener, "STOP: no beacons")
+
+    # Datagrams that are too large are dropped inside a receive, which still has to end on time.
+    with flood(out, CREW, sizes=(513, 65_507)):
+        await_line(listener, "STOP: no beacons")
+
     listener.terminate()
     assert listener.stdout.read().endswith("STOP: the listener has ended\n")
     assert listener.wait(10) == 0

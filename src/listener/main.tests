@@ -1,6 +1,6 @@
 // These tests run the real listener on a simulated network and clock, and play its server.
 import server/scenarios {
-  Checkpoint, checkpoint, send_sigterm, start, udp_connect_to, wait, write_bytes,
+  Checkpoint, checkpoint, send_sigterm, start, start_command, udp_connect_to, wait, write_bytes,
 }
 import /share/beacon { Beacon, Serial, Verdict }
 import /share/test_keys { key_setting, signed }
@@ -88,6 +88,16 @@ test "the last line is stop" {
     resume(since)
     send_sigterm()
     expect shown(since).last() == "STOP: the listener has ended" and since.exit_codes() == [0]
+  })
+}
+
+test "Ctrl-C prints a last stop too" {
+  scenarios.run(main, autostart: false, () => {
+    listener = start_command("{key_setting} --listen 127.0.0.1:8090")
+    wait(1s)
+    listener.signal(:int)
+    expect listener.wait_for_exit(1s) == 0
+    expect listener.stdout().ends_with("STOP: the listener has ended\n")
   })
 }
 
