@@ -31,6 +31,8 @@ pub fn encode(beacon: Beacon) -> List<u8> {
 }
 
 pub fn decode(bytes: [u8]) -> Beacon? {
+  claim never panics
+
   if bytes.size != size or not bytes.starts_with(magic) { return none }
   Beacon {
     serial: Serial { run: try bytes.be64(4), number: try bytes.be64(12) },

@@ -21,6 +21,8 @@ pub fn encode(sample: Sample) -> List<u8> {
 }
 
 pub fn decode(bytes: [u8]) -> Sample? {
+  claim never panics
+
   if bytes.size != size or not bytes.starts_with(magic) { return none }
   Sample {
     number: try bytes.be64(4),

@@ -5,6 +5,10 @@ import io
 
 // The date gives a floor, so that the numbers usually go on rising even if the file is lost.
 fn next_run(saved: [u8]?, now: Moment) -> u64? {
+  claim if saved is some(bytes) and result is some(run) {
+    bytes.trim().to_u64() is some(earlier) and run > earlier
+  }
+
   previous = if saved is some(bytes) { try bytes.trim().to_u64() } else { 0 }
   max(try previous.checked_add(1), u64(max(now.ms(), 0)))
 }
