@@ -112,8 +112,12 @@ def main():
     with flood(out, SERVER, sizes=(0, 1, 56, 61, 512, 513, 65_507)):
         run = await_verdict(tap, NO_SAMPLES)
 
+    # A shutdown sends a last stop, which is told apart from the others by its reason.
+    out.sendto(signed(struct.pack(">4sQqI", b"WHS1", 3, micros(), 1500)), SERVER)
+    await_verdict(tap, WINDY)
     server.terminate()
     assert server.wait(10) == 0
+    await_verdict(tap, NO_SAMPLES)
 
     # Plays a later run of the server, since a real one would take ten minutes to say resume.
     def send_resume():
