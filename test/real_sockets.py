@@ -38,7 +38,7 @@ def await_line(listener, words, each_line=lambda: None):
         each_line()
 
 
-def await_verdict(tap, wanted):
+def await_verdict(tap, wanted, each_beacon=lambda: None):
     deadline = time.monotonic() + 20
     while time.monotonic() < deadline:
         datagram = tap.recv(100)
@@ -47,6 +47,7 @@ def await_verdict(tap, wanted):
         assert verdict != RESUME
         if verdict == wanted:
             return run
+        each_beacon()
     raise AssertionError(f"no beacon had the verdict {wanted}")
 
 
@@ -112,9 +113,12 @@ def main():
     with flood(out, SERVER, sizes=(0, 1, 56, 61, 512, 513, 65_507)):
         run = await_verdict(tap, NO_SAMPLES)
 
+    # The gust is repeated, since the flood may have left no room for the first.
+    def send_gust():
+        out.sendto(signed(struct.pack(">4sQqI", b"WHS1", 3, micros(), 1500)), SERVER)
+
     # A shutdown sends a last stop, which is told apart from the others by its reason.
-    out.sendto(signed(struct.pack(">4sQqI", b"WHS1", 3, micros(), 1500)), SERVER)
-    await_verdict(tap, WINDY)
+    await_verdict(tap, WINDY, send_gust)
     server.terminate()
     assert server.wait(10) == 0
     await_verdict(tap, NO_SAMPLES)
