@@ -36,6 +36,8 @@ On a real site:
 - A listener shows stop after **3 seconds** without a new beacon. Each notices within a tenth of a second.
 - A calm sample or a resume only counts if it's dated within **2 seconds** of its receiver's clock. A gust or a stop counts however late it is.
 - A listener shows every stop for at least **5 seconds**, so a resume that was already on its way is out of date by then.
+- A machine that wakes from sleep says stop if its latest sample or resume is dated over **5 seconds** ago. A shorter sleep may go unnoticed.
+- A send that stalls is given up after a tenth of a second. Each destination has its own socket, so that's all that it can delay a stop for the others.
 
 ## Messages
 Each datagram is one message, followed by its 32-byte HMAC-SHA-256 under `WIND_KEY`. Numbers are big-endian, and a date is a signed count of microseconds since 1970 in UTC.
@@ -50,17 +52,35 @@ A sample's number rises by one with each measurement, and a sample may be sent m
 ## What's proved, and what's tested
 Proved of the server's decision (src/monitor.stet), for any samples at any times:
 - A sample at or above the stop speed gives a stop at once, and no resume for ten minutes.
-- Work only resumes on ten minutes of calm samples, by both the server's clock and the anemometer's. They all arrived since the server started, with no number skipped and no more than 3 seconds between any two.
+- Work only resumes on ten minutes of calm samples, by both the server's clock and the anemometer's. They all arrived since the server started, each within 2 seconds of its date, with no number skipped and no more than 3 seconds between any two.
 - It only goes on saying resume while that series stays unbroken, up to the last 3 seconds.
-- While samples come on time, work goes on below the stop speed, and resumes as soon as the calm has lasted ten minutes.
+- If the date is over 5 seconds from the latest sample's, as after a sleep, it says stop and the ten minutes begin again.
+- While samples come on time, work goes on below the stop speed, and resumes as soon as the calm has lasted ten minutes. A calm sample that's repeated or late doesn't disturb that, and after any gap the next fresh calm sample begins the count.
 
 Proved of the listener's decision (src/listener/follower.stet), for any beacons in any order:
-- It shows stop at startup, on any stop beacon, and when no new resume has arrived for 3 seconds. Each of those lasts at least 5 seconds.
+- It shows stop at startup, on any stop beacon, and when no new resume has arrived for 3 seconds. It shows no resume for 5 seconds after it starts, hears a stop or notices a silence.
+- It shows stop if the date is over 5 seconds from that of the resume it was showing, as after a sleep.
 - It only shows a resume that's ordered after every stop it has heard, whatever the clocks say.
 - A resume that's repeated, overtaken or dated over 2 seconds away neither starts work nor keeps it going.
+- Once those 5 seconds are up, it shows the next resume that's fresh and newer than all it has heard. Only a stop beacon, a silence or such a jump in the date ends that resume, or starts the 5 seconds again.
 
-It's also proved that both messages read back as they were written, and that a changed verdict always gives a beacon at once, with a higher number. That the steady clock never goes back is checked on every call.
+Proved of the code around those decisions:
+- Both loops decide on each message that they receive before they take the next. The server decides by the speeds in its options.
+- The server only sends a resume that it has just decided on. A changed verdict always gives a beacon, with a higher number, which goes to the sender before anything more is received.
+- The listener's loop only shows a resume that it has just decided on, and its other lines say stop. Whenever it waits for a beacon, the last line that it gave to be printed is its latest decision.
+- Sending a message waits at most a tenth of a second, however many destinations stall, and so does receiving one. This rests on Stet's model of waits.
+- Receiving only fails if the socket is closed or broken, and not if it's refused. It returns nothing that the signature check hasn't passed.
+- Both messages read back as they were written. No message can crash a decoder or a decision.
+- A new run's number is above the one that was read from the state file.
 
-Only tested: the loops that join those decisions to sockets, clocks and the screen; that a listener does come to show resume; that run numbers rise through crashes and power cuts; signing; and the meter. The rules take the time as an argument, and the programs run unchanged on a simulated clock and network. test/real_sockets.py tries the built programs with a real broadcast and a flood, and slow/ten_minutes.sh waits out the real ten minutes.
+Checked at run time: that the steady clock never goes back, on every decision, and that the calm speed is below the stop speed, at startup.
+
+Only tested:
+- Reading the clocks, printing a line, and that every destination is sent the signed beacon even while others stall.
+- The last stop at a shutdown, and the listener's if its socket fails.
+- That the run number is saved, and so rises through crashes and power cuts.
+- The signature check itself, and the meter.
+
+The rules take the time as an argument, and the programs run unchanged on a simulated clock and network. test/real_sockets.py tries the built programs with a real broadcast, floods and a log that nobody reads, and slow/ten_minutes.sh waits out the real ten minutes. Stalled and refused sockets are only simulated, and a sleep is only tried as a jump in the date.
 
 Two things rest on assumptions. A listener can't order a resume against a stop that it never heard, such as one from before it started, so there it relies on the dates. And the signatures use a library that no cryptographer has reviewed.
