@@ -55,7 +55,7 @@ Proved of the server's decision (src/monitor.stet), for any samples at any times
 - Work only resumes on ten minutes of calm samples, by both the server's clock and the anemometer's. They all arrived since the server started, each within 2 seconds of its date, with no number skipped and no more than 3 seconds between any two.
 - It only goes on saying resume while that series stays unbroken, up to the last 3 seconds.
 - If the date is over 5 seconds from the latest sample's, as after a sleep, it says stop and the ten minutes begin again.
-- While samples come on time, work goes on below the stop speed, and resumes as soon as the calm has lasted ten minutes. A calm sample that's repeated or late doesn't disturb that, and after any gap the next fresh calm sample begins the count.
+- While samples come on time, work goes on below the stop speed, and resumes as soon as the calm has lasted ten minutes. A calm sample that's repeated or late doesn't disturb that, and after any gap the next new, fresh and calm sample begins the count.
 
 Proved of the listener's decision (src/listener/follower.stet), for any beacons in any order:
 - It shows stop at startup, on any stop beacon, and when no new resume has arrived for 3 seconds. It shows no resume for 5 seconds after it starts, hears a stop or notices a silence.
@@ -66,20 +66,20 @@ Proved of the listener's decision (src/listener/follower.stet), for any beacons 
 
 Proved of the code around those decisions:
 - Both loops decide on each message that they receive before they take the next. The server decides by the speeds in its options.
-- The server only sends a resume that it has just decided on. A changed verdict always gives a beacon, with a higher number, which goes to the sender before anything more is received.
-- The listener's loop only shows a resume that it has just decided on, and its other lines say stop. Whenever it waits for a beacon, the last line that it gave to be printed is its latest decision.
+- The server only sends a resume if that's its latest decision. A changed verdict always gives a beacon, with a higher number, which goes to the sender before anything more is received.
+- The listener's loop only shows a resume if that's its latest decision, and its other lines say stop. Whenever it waits for a beacon, the last line that it gave to be printed is its latest decision.
 - Sending a message waits at most a tenth of a second, however many destinations stall, and so does receiving one. This rests on Stet's model of waits.
 - Receiving only fails if the socket is closed or broken, and not if it's refused. It returns nothing that the signature check hasn't passed.
 - Both messages read back as they were written. No message can crash a decoder or a decision.
-- A new run's number is above the one that was read from the state file.
+- The number that's worked out from a state file's contents is above the one in them.
 
 Checked at run time: that the steady clock never goes back, on every decision, and that the calm speed is below the stop speed, at startup.
 
 Only tested:
 - Reading the clocks, printing a line, and that every destination is sent the signed beacon even while others stall.
 - The last stop at a shutdown, and the listener's if its socket fails.
-- That the run number is saved, and so rises through crashes and power cuts.
-- The signature check itself, and the meter.
+- That the server saves and uses that number, so that runs rise through crashes and power cuts.
+- The signature check itself, that a message which passes it is handed on, and the meter.
 
 The rules take the time as an argument, and the programs run unchanged on a simulated clock and network. test/real_sockets.py tries the built programs with a real broadcast, floods and a log that nobody reads, and slow/ten_minutes.sh waits out the real ten minutes. Stalled and refused sockets are only simulated, and a sleep is only tried as a jump in the date.
 

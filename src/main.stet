@@ -26,11 +26,13 @@ data Options is cli.Cli {
   state: cli.File,      // a small file that the server keeps between runs
 } where calm < stop, "--calm has to be below --stop"
 
-// Only the announcer's beacons are sent, and it's only told to resume if the monitor just said so.
+// Only the announcer's beacons are sent, and a resume only while it's the monitor's latest verdict.
 claim never uses Udp.send except [Sender.send]
 
 claim before Sender.send(_, message) {
-  last Announcer.next returned some(news) and message == beacon.encode(news)
+  last Announcer.next returned some(news)
+    and message == beacon.encode(news)
+    and (news.verdict != :resume or last Monitor.step returned :resume)
 }
 
 claim before Announcer.next(_, verdict, now) {
