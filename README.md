@@ -68,7 +68,6 @@ Proved of the code around those decisions:
 - Both loops decide on each message that they receive before they take the next. The server decides by the speeds in its options.
 - The server only sends a resume if that's its latest decision. A changed verdict always gives a beacon, with a higher number, which goes to the sender before anything more is received.
 - The listener's loop only shows a resume if that's its latest decision, and its other lines say stop. Whenever it waits for a beacon, the last line that it gave to be printed is its latest decision.
-- Sending a message waits at most a tenth of a second, however many destinations stall, and so does receiving one. This rests on Stet's model of waits.
 - Receiving only fails if the socket is closed or broken, and not if it's refused. It returns nothing that the signature check hasn't passed.
 - Both messages read back as they were written. No message can crash a decoder or a decision.
 - The number that's worked out from a state file's contents is above the one in them.
@@ -76,7 +75,8 @@ Proved of the code around those decisions:
 Checked at run time: that the steady clock never goes back, on every decision, and that the calm speed is below the stop speed, at startup.
 
 Only tested:
-- Reading the clocks, printing a line, and that every destination is sent the signed beacon even while others stall.
+- Reading the clocks, and printing a line.
+- That every destination is sent the signed beacon even while others stall, and that neither a send nor a receive waits much over a tenth of a second.
 - The last stop at a shutdown, and the listener's if its socket fails.
 - That the server saves and uses that number, so that runs rise through crashes and power cuts.
 - The signature check itself, that a message which passes it is handed on, and the meter.

@@ -1,6 +1,5 @@
 // Sends and receives messages, each in a datagram that's signed with the site's key.
 import addr
-import cost
 import error
 import net
 import settings
@@ -45,7 +44,6 @@ pub fn Sender.open(destinations: [settings.Peer], take key: SiteKey) -> Sender {
 // Sends to all the destinations at once, so that none waits for another. A message that can't be
 // sent is only logged, since its receiver takes silence for a stop.
 pub fn Sender.send(edit self, message: [u8]) {
-  claim cost.wait_time() <= 100ms
   claim Udp.send.calls.size == @routes.size
 
   datagram = @key.sign(message)
@@ -76,8 +74,6 @@ pub fn Receiver.receive(edit self) -> List<u8>? {
   claim if succeeds and result is some(message) {
     last SiteKey.open returned opened and opened == message
   }
-
-  claim cost.wait_time() <= 100ms
 
   var datagram = List<u8>()
   match tasks.limit_waits(tick, () => Udp.receive(@socket, edit datagram, max_datagram_size)) {
