@@ -197,6 +197,16 @@ test "a shutdown says stop" {
   })
 }
 
+test "a shutdown says stop even if it comes just as the samples run out" {
+  with_server(() => {
+    var meter = Meter {}
+    meter.settle()
+    wait(3020ms)
+    send_sigterm()
+    expect verdict() == :no_samples
+  })
+}
+
 test "Ctrl-C sends a last stop too" {
   scenarios.run(main, autostart: false, () => {
     udp_listen_at("meter", 9002)
