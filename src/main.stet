@@ -88,6 +88,12 @@ fn serve(edit receiver: Receiver, edit sender: Sender, limits: Limits, run: u64)
       })
   }
 
+  // However this ends, the last verdict is a stop, and any beacon for it has gone to the sender.
+  claim last Announcer.next(_, said, _) returned _ and said != :resume
+  claim after Announcer.next returned some(news) {
+    Sender.send(message: beacon.encode(news)) returned _
+  }
+
   var monitor = Monitor.new(limits), announcer = Announcer.new(run), warnings = Warnings.new()
   while not tasks.is_canceled() {
     heard = next_sample(edit receiver, edit warnings)

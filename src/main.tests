@@ -133,7 +133,7 @@ test "a receive or a send that's refused leaves the server running" {
   })
 }
 
-test "a server whose socket has failed exits" {
+test "a server whose socket has failed says stop and exits" {
   with_server(() => {
     var meter = Meter {}
     meter.settle()
@@ -141,6 +141,7 @@ test "a server whose socket has failed exits" {
     Udp.receive.answer_next(each(:closed, :malformed))
     wait(200ms)
     expect since.exit_codes() == [1] and since.was_logged("the socket failed")
+    expect verdict() == :no_samples
   })
 }
 
@@ -204,6 +205,22 @@ test "a shutdown says stop even if it comes just as the samples run out" {
     wait(3020ms)
     send_sigterm()
     expect verdict() == :no_samples
+  })
+}
+
+test "whenever a shutdown comes, the last beacon says that samples are missing" {
+  with_server("--to 127.0.0.1:9100", () => {
+    if each(true, false) { Trouble.stall_from(9100) }
+    var meter = Meter {}
+    speed = each<Speed>(10, 15)
+    for step in 0..120 {
+      meter.send(speed)
+      wait(30ms * step)
+      send_sigterm()
+      expect verdict() == :no_samples
+      start([])
+      wait(1s)
+    }
   })
 }
 
