@@ -20,7 +20,7 @@
 - A stop beacon that arrives late or twice still stops that crew for five seconds.
 - A silence starts a listener's five seconds again even if it was already showing stop, so beacons that keep coming four seconds apart never start work.
 - A refused receive is ignored. A server or a listener whose socket has failed exits with 1.
-- A server that's told to shut down sends a last stop, and a listener prints one.
+- A server that's told to shut down, or whose socket has failed, sends a last stop, and a listener prints one.
 - A server doesn't start if it can't read or save its state file. If the file is missing, it numbers its run from the date. If that's lower than an earlier run, listeners show stop until they're restarted.
 - The meter rounds speeds up to two places. A line that isn't a speed is logged, and counts as a lost sample.
 - Datagrams with the wrong key, samples with a wrong date and failed sends are each logged at most once a minute.

@@ -41,18 +41,19 @@ pub fn Sender.open(destinations: [settings.Peer], take key: SiteKey) -> Sender {
   Sender { routes: destinations.map(to => Route.open(to)), key }
 }
 
-// Sends to all the destinations at once, so that none waits for another. A message that can't be
-// sent is only logged, since its receiver takes silence for a stop.
+// Sends to all the destinations at once, so that none waits for another, and even during a
+// shutdown. A message that can't be sent is only logged, since its receiver takes silence for a
+// stop.
 pub fn Sender.send(edit self, message: [u8]) {
   claim Udp.send.calls.size == @routes.size
 
   datagram = @key.sign(message)
-  outcomes = tasks.limit_waits(send_timeout, () => {
+  outcomes = tasks.uncanceled(send_timeout, () => {
     tasks.map(@routes, route => Udp.send(route.socket, route.to.host, route.to.port, datagram))
   })
 
   for i, route in @routes {
-    if outcomes[i] is not :sent and not tasks.is_canceled() {
+    if outcomes[i] is not :sent {
       @warnings.report(:not_sent("{route.to.host}:{route.to.port}"))
     }
   }

@@ -70,6 +70,11 @@ fn next_sample(edit receiver: Receiver, edit warnings: Warnings) -> Sample? {
   heard
 }
 
+// Listeners would notice the silence, but this tells them sooner.
+fn send_last_stop(edit announcer: Announcer, edit sender: Sender) {
+  if announcer.next(:no_samples, timing.now()) is some(news) { sender.send(beacon.encode(news)) }
+}
+
 // One task does everything, so a resume can't go on being sent while the samples go unread.
 fn serve(edit receiver: Receiver, edit sender: Sender, limits: Limits, run: u64) {
   // Nothing more is received until the last message has been decided on, and any beacon that's due
@@ -96,17 +101,18 @@ fn serve(edit receiver: Receiver, edit sender: Sender, limits: Limits, run: u64)
 
   var monitor = Monitor.new(limits), announcer = Announcer.new(run), warnings = Warnings.new()
   while not tasks.is_canceled() {
-    heard = next_sample(edit receiver, edit warnings)
+    heard = next_sample(edit receiver, edit warnings) catch e {
+      send_last_stop(edit announcer, edit sender)
+      fail e
+    }
+
     now = timing.now()
     if announcer.next(monitor.step(heard, now), now) is some(news) {
       sender.send(beacon.encode(news))
     }
   }
 
-  // Listeners would notice the silence, but this tells them sooner.
-  if announcer.next(:no_samples, timing.now()) is some(news) {
-    as_cleanup(() => sender.send(beacon.encode(news)))
-  }
+  send_last_stop(edit announcer, edit sender)
 }
 
 // The exit code is 2 for a bad option, and 1 for any other failure.
