@@ -29,12 +29,15 @@ fn datagram(number: u64, verdict: Verdict, key: Str = test_keys.key) -> List<u8>
 fn send(bytes: [u8]) { _ = write_bytes("server", bytes, 1ms) }
 
 // Sends the resumes that are numbered below 20.
-fn resume(since: Checkpoint) {
+fn send_resumes() {
   for number in 0..20 {
     wait(500ms)
     send(datagram(u64(number), :resume))
   }
+}
 
+fn resume(since: Checkpoint) {
+  send_resumes()
   expect shown(since).last() == "RESUME"
 }
 
@@ -97,6 +100,19 @@ test "Ctrl-C prints a last stop too" {
     wait(1s)
     listener.signal(:int)
     expect listener.wait_for_exit(1s) == 0
+    expect listener.stdout().ends_with("STOP: the listener has ended\n")
+  })
+}
+
+test "a hangup doesn't leave resume as the last line" {
+  scenarios.run(main, autostart: false, () => {
+    listener = start_command("{key_setting} --listen 127.0.0.1:8090")
+    wait(1s)
+    udp_connect_to("server", 8090)
+    send_resumes()
+    expect listener.stdout().ends_with(" RESUME\n")
+    listener.signal(:hup)
+    expect listener.wait_for_exit(1s) is not none
     expect listener.stdout().ends_with("STOP: the listener has ended\n")
   })
 }
