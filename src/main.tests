@@ -4,6 +4,7 @@ import server/scenarios {
   start, start_command, udp_connect_to, udp_listen_at, wait, write_bytes,
 }
 import /share/beacon { Beacon, Verdict }
+import /share/endings { each_ending }
 import /share/test_keys { key_setting, opened, signed }
 import /share/troubled_udp { Faults, Trouble, TroubledUdp }
 
@@ -224,7 +225,8 @@ test "whenever a shutdown comes, the last beacon says that samples are missing" 
   })
 }
 
-test "Ctrl-C sends a last stop too" {
+test "every signal that asks a program to end gives a last stop" {
+  (signal, exit_code) = each_ending()
   scenarios.run(main, autostart: false, () => {
     udp_listen_at("meter", 9002)
     udp_listen_at("crew", 9001)
@@ -233,8 +235,8 @@ test "Ctrl-C sends a last stop too" {
     udp_connect_to("meter", 8090)
     var meter = Meter {}
     meter.settle()
-    server.signal(:int)
-    expect server.wait_for_exit(1s) == 0 and verdict() == :no_samples
+    server.signal(signal)
+    expect server.wait_for_exit(1s) == exit_code and verdict() == :no_samples
   })
 }
 

@@ -3,6 +3,7 @@ import server/scenarios {
   Checkpoint, checkpoint, send_sigterm, start, start_command, udp_connect_to, wait, write_bytes,
 }
 import /share/beacon { Beacon, Serial, Verdict }
+import /share/endings { each_ending }
 import /share/test_keys { key_setting, signed }
 
 with scenarios
@@ -94,12 +95,13 @@ test "the last line is stop" {
   })
 }
 
-test "Ctrl-C prints a last stop too" {
+test "every signal that asks a program to end gives a last stop" {
+  (signal, exit_code) = each_ending()
   scenarios.run(main, autostart: false, () => {
     listener = start_command("{key_setting} --listen 127.0.0.1:8090")
     wait(1s)
-    listener.signal(:int)
-    expect listener.wait_for_exit(1s) == 0
+    listener.signal(signal)
+    expect listener.wait_for_exit(1s) == exit_code
     expect listener.stdout().ends_with("STOP: the listener has ended\n")
   })
 }
