@@ -29,7 +29,7 @@ On a real site:
 - Keep the clocks within a second of each other. If they're over two seconds apart, crews see stop.
 - Keep the `--state` file. It holds one number, which puts beacons in order across restarts.
 - Speeds have two decimal places, in any unit that the samples and both options share. Send a sample about once a second.
-- A listener that's killed or hung can't say stop. If its lines cease, treat that as stop.
+- A listener that's killed outright, as by `kill -9`, or is suspended or hung, can't say stop. If its lines cease, treat that as stop.
 
 ## Timing
 - The server says stop after **3 seconds** without a sample, or as soon as it sees that one was lost.

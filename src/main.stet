@@ -3,11 +3,11 @@ import cli
 import net
 import serving
 import settings
-import sockets
 import tasks
 import /share/beacon
 import /share/link { Receiver, Sender }
 import /share/sample { Sample, Speed }
+import /share/shutdown
 import /share/site_key
 import /share/timing
 import /share/warnings { Warnings }
@@ -124,7 +124,7 @@ fn main() {
   _serving = serving.begin()
   var receiver = Receiver.open(listen, key)
   Console.line("listening on {listen}")
-  _ = sockets.until_signal([:term, :int], 2s, () => {
+  shutdown.until_signal(() => {
     serve(edit receiver, edit sender, Limits { stop, calm }, run)
   })
 }

@@ -2,10 +2,10 @@
 import cli
 import net
 import serving
-import sockets
 import tasks
 import /share/beacon
 import /share/link { Receiver }
+import /share/shutdown
 import /share/site_key
 import /share/timing
 import ./follower { Follower, Status }
@@ -74,7 +74,7 @@ fn main() {
   key = site_key.from_env()
   _serving = serving.begin()
   var receiver = Receiver.open(listen, key)
-  _ = sockets.until_signal([:term, :int], 2s, () => {
+  shutdown.until_signal(() => {
     _farewell = Farewell {}
     follow(edit receiver)
   })
