@@ -113,6 +113,16 @@ test "a delayed resume doesn't override the stop at startup or after a silence" 
   expect rig.deliver(delayed) != resume
 }
 
+test "a delayed resume doesn't end a long silence" {
+  var rig = working()
+  expect rig.wait(4s) == :no_beacons and rig.wait(1m) == :no_beacons
+  delayed = rig.issue(:resume)
+  _ = rig.wait(100ms)
+  _lost = rig.issue(:windy)
+  expect rig.wait(1800ms) == :no_beacons
+  expect rig.deliver(delayed) != resume
+}
+
 test "a silence is held for five seconds even if the crew was already stopped" {
   var rig = working()
   _ = rig.tell(any_stop())
