@@ -84,9 +84,9 @@ pub fn Follower.step(edit self, heard: Beacon?, now: Instant) -> Status {
     result is not :told(:resume)
   }
 
-  // A resume that's repeated, overtaken or late neither starts work nor keeps it going.
-  claim if result is :told(:resume)
-      and not (old @status is :told(:resume) and @basis == old @basis) {
+  // A resume that's repeated, overtaken or late neither leads to work nor keeps it going.
+  claim if result is :confirming | :told(:resume)
+      and not (old @status == result and @basis == old @basis) {
     heard is some(beacon) and is_news(beacon, old @history, now)
   }
 
@@ -99,6 +99,11 @@ pub fn Follower.step(edit self, heard: Beacon?, now: Instant) -> Status {
   claim if old @basis is some(basis) and now.steady - basis.arrived > 3s {
     @stopped_at == now.steady
   }
+
+  // No time counts toward them while beacons are missing or out of date, so a resume that was on
+  // its way meanwhile can't start work. Nor can any one resume by itself.
+  claim if old @status is :no_beacons | :out_of_date { @stopped_at == now.steady }
+  claim if result is :told(:resume) { old @status is :confirming | :told(:resume) }
 
   claim @stopped_at == old @stopped_at or @stopped_at == now.steady
   claim if result is :told(:resume) { now.steady - @stopped_at >= 5s }
