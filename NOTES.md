@@ -2,7 +2,7 @@
 
 ## Open questions about the spec
 - **Is one lost sample a gap?** Here it is, since it may have been the gust. On a network that loses many datagrams, work may seldom resume.
-- **Do lost beacons cost the crew ten minutes?** Here they don't. The listener shows stop while they're missing, and follows the server again once they're back, since the server never lost sight of the wind.
+- **Do lost beacons cost the crew ten minutes?** Here they don't. The listener shows stop while they're missing, and follows the server again once they've been back for five seconds, since the server never lost sight of the wind.
 - **Who may send samples and beacons?** The spec doesn't say. Here only those who have the site's key, or anybody on the network could send a crew back up.
 
 ## Rules that must always hold
@@ -18,7 +18,7 @@
 - Wind between the two speeds doesn't stop work, but while work is stopped it starts the ten minutes again.
 - An anemometer that restarts, and so numbers its samples afresh, has left a gap.
 - A stop beacon that arrives late or twice still stops that crew for five seconds.
-- A silence starts a listener's five seconds again even if it was already showing stop, so beacons that keep coming four seconds apart never start work.
+- A silence starts a listener's five seconds again even if it was already showing stop, so beacons that come over three seconds apart never start work.
 - A refused receive is ignored. A server or a listener whose socket has failed exits with 1.
 - A server that's told to shut down, or whose socket has failed, sends a last stop, and a listener prints one.
 - SIGTERM and SIGINT shut either down with exit code 0. After SIGHUP, SIGQUIT or SIGXCPU it shuts down in the same way, and then ends by that signal.

@@ -2,9 +2,9 @@
 import /share/beacon { Beacon, Serial, Verdict }
 import /share/timing { Instant, has_expired, is_fresh, max_silence }
 
-// The least time that any stop is shown for. A resume that was sent before the stop is no longer
-// fresh by then, even if the clocks differ by all that they may. That protects the stops that have
-// no serial, which are the listener's own, at startup and after a silence.
+// How long a stop is shown for once its reason has passed. A resume that was sent before then is no
+// longer fresh, even if the clocks differ by all that they may. That protects the stops that have
+// no serial, which are the listener's own, while beacons are missing or out of date.
 const hold = 5s
 
 // Every status but `:told(:resume)` means stop.
@@ -27,7 +27,7 @@ pub type Follower {
   status: Status = :no_beacons,
   basis: Receipt? = none,  // the beacon that the status came from
   newest: Serial? = none,
-  stopped_at: MonotonicTime,  // the time of the latest startup, silence or stop beacon
+  stopped_at: MonotonicTime,  // the last time that there was a reason to stop
   clock: MonotonicTime,       // the time of the last step
 
   // For the claims: every beacon since the listener started.
@@ -40,6 +40,9 @@ pub type Follower {
   }
   claim if @newest is some(newest) {
     any receipt in @history { receipt.beacon.serial == newest }
+  }
+  claim if @status is :told(verdict) and verdict is not :resume {
+    @basis is some(basis) and basis.arrived == @stopped_at
   }
   claim if @status is :told(:resume) {
     @basis is some(basis) and outranks_every_stop(basis, @history) and @clock - @stopped_at >= 5s
@@ -116,8 +119,9 @@ pub fn Follower.step(edit self, heard: Beacon?, now: Instant) -> Status {
       and result == if now.steady - @stopped_at >= 5s { :told(:resume) } else { :confirming }
   }
 
-  // Only a stop or a silence starts the five seconds again, or ends work.
-  claim if not gives_reason_to_stop(heard, old @basis, now) {
+  // While good beacons come, only a stop or a silence starts the five seconds again, or ends work.
+  claim if old @status is :confirming | :told(_)
+      and not gives_reason_to_stop(heard, old @basis, now) {
     @stopped_at == old @stopped_at
       and if old @status is :told(:resume) | :confirming {
         (result == old @status and @basis == old @basis)
@@ -129,13 +133,12 @@ pub fn Follower.step(edit self, heard: Beacon?, now: Instant) -> Status {
 
   @clock = now.steady
   @notice_silence(now)
+  if @status is :no_beacons | :out_of_date { @stopped_at = now.steady }
   if heard is some(beacon) { @take_in(beacon, now) }
   @status
 }
 
 fn Follower.notice_silence(edit self, now: Instant) {
-  proved require now.steady == @clock
-
   Receipt { beacon, arrived } = @basis else return
 
   // Only a resume's date has been checked, so any other status goes by the steady clock alone.
@@ -148,7 +151,6 @@ fn Follower.notice_silence(edit self, now: Instant) {
   if is_silent {
     @status = :no_beacons
     @basis = none
-    @stopped_at = now.steady
   }
 }
 

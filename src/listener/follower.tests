@@ -134,10 +134,12 @@ test "a silence is held for five seconds even if the crew was already stopped" {
   expect rig.deliver(delayed) == :confirming
 }
 
-test "resumes that come four seconds apart never start work" {
-  var rig = working()
+test "resumes that come over three seconds apart never start work" {
+  var rig = if each(true, false) { working() } else { Rig {} }
+  interval = each(4s, 9s, 1h)
+  is_noticed = each(true, false)
   for _ in 0..10 {
-    rig.elapsed += 4s
+    if is_noticed { _ = rig.wait(interval) } else { rig.elapsed += interval }
     expect rig.tell(:resume) == :confirming
   }
 }
@@ -148,7 +150,7 @@ test "a resume with a wrong date isn't shown, and a right one still can be" {
   beacon = rig.issue(:resume)
   sent = beacon.sent + each(-2001ms, 2001ms, 1_000_000h)
   expect rig.deliver(Beacon { ..beacon, sent }) == :out_of_date
-  expect rig.tell(:resume) == resume
+  expect rig.time_to_resume() == 5s
 }
 
 test "a listener follows a server that has restarted" {
