@@ -145,6 +145,12 @@ test "a machine that wakes from sleep says stop" {
   expect rig.monitor.step(none, Instant { ..now, date: now.date + 1m }) == :no_samples
 }
 
+test "a short sleep counts as a silence too" {
+  var rig = working()
+  now = at(rig.elapsed)
+  expect rig.monitor.step(none, Instant { ..now, date: now.date + 4s }) == :no_samples
+}
+
 test "after the site's clocks are set back, work resumes in ten minutes" {
   var rig = working()
   for seconds in 0..=600 {

@@ -166,6 +166,13 @@ test "a machine that wakes from sleep shows stop" {
   expect rig.follower.step(none, Instant { ..now, date: now.date + 1m }) == :no_beacons
 }
 
+test "a short sleep counts as a silence, even if a delayed resume comes on waking" {
+  var rig = working()
+  now = at(rig.elapsed)
+  delayed = Beacon { ..rig.issue(:resume), sent: now.date + 3s }
+  expect rig.follower.step(delayed, Instant { ..now, date: now.date + 4900ms }) == :confirming
+}
+
 test "every status but resume is worded as stop" (status: Status) {
   expect if status == resume {
     status.words() == "RESUME"
