@@ -90,6 +90,8 @@ pub fn Monitor.step(edit self, heard: Sample?, now: Instant) -> Verdict {
     -5s <= now.date - @counted[@counted.size - 1].sample.taken <= 5s
   }
 
+  claim if result == :resume { now.date - @counted[@counted.size - 1].arrived.date <= 3s }
+
   claim if old @latest is some(latest) and has_lapsed(latest, now) {
     result != :resume and if result == :settling { @counted.size == 1 }
   }

@@ -21,7 +21,7 @@ pub fn Status.words(self) -> Literal {
   }
 }
 
-data Receipt { beacon: Beacon, arrived: MonotonicTime }
+data Receipt { beacon: Beacon, arrived: Instant }
 
 pub type Follower {
   status: Status = :no_beacons,
@@ -42,7 +42,7 @@ pub type Follower {
     any receipt in @history { receipt.beacon.serial == newest }
   }
   claim if @status is :told(verdict) and verdict is not :resume {
-    @basis is some(basis) and basis.arrived == @stopped_at
+    @basis is some(basis) and basis.arrived.steady == @stopped_at
   }
   claim if @status is :told(:resume) {
     @basis is some(basis) and outranks_every_stop(basis, @history) and @clock - @stopped_at >= 5s
@@ -62,7 +62,7 @@ pub fn Follower.step(edit self, heard: Beacon?, now: Instant) -> Status {
 
   claim result == @status
   claim @history == match heard {
-    some(beacon) => old @history + [Receipt { beacon, arrived: now.steady }]
+    some(beacon) => old @history + [Receipt { beacon, arrived: now }]
     none => old @history
   }
 
@@ -75,7 +75,8 @@ pub fn Follower.step(edit self, heard: Beacon?, now: Instant) -> Status {
   // every stop that has been heard.
   claim if result is :told(:resume) {
     @basis is some(basis)
-      and now.steady - basis.arrived <= 3s
+      and now.steady - basis.arrived.steady <= 3s
+      and now.date - basis.arrived.date <= 3s
       and outranks_every_stop(basis, @history)
   }
 
@@ -99,7 +100,7 @@ pub fn Follower.step(edit self, heard: Beacon?, now: Instant) -> Status {
   }
 
   // A silence starts those five seconds again, whatever was being shown.
-  claim if old @basis is some(basis) and now.steady - basis.arrived > 3s {
+  claim if old @basis is some(basis) and now.steady - basis.arrived.steady > 3s {
     @stopped_at == now.steady
   }
 
@@ -115,7 +116,7 @@ pub fn Follower.step(edit self, heard: Beacon?, now: Instant) -> Status {
   claim if heard is some(beacon)
       and beacon.verdict is :resume
       and is_news(beacon, old @history, now) {
-    @basis == Receipt { beacon, arrived: now.steady }
+    @basis == Receipt { beacon, arrived: now }
       and result == if now.steady - @stopped_at >= 5s { :told(:resume) } else { :confirming }
   }
 
@@ -143,9 +144,9 @@ fn Follower.notice_silence(edit self, now: Instant) {
 
   // Only a resume's date has been checked, so any other status goes by the steady clock alone.
   is_silent = if @status is :told(:resume) {
-    has_expired(beacon.sent, arrived, now)
+    has_expired(beacon.sent, arrived.steady, now)
   } else {
-    now.steady - arrived > max_silence
+    now.steady - arrived.steady > max_silence
   }
 
   if is_silent {
@@ -158,7 +159,7 @@ fn Follower.notice_silence(edit self, now: Instant) {
 fn Follower.take_in(edit self, beacon: Beacon, now: Instant) {
   proved require now.steady == @clock
 
-  @history = proof_only(@history + [Receipt { beacon, arrived: now.steady }])
+  @history = proof_only(@history + [Receipt { beacon, arrived: now }])
   is_newest = if @newest is some(newest) { beacon.serial.is_after(newest) } else { true }
   if is_newest { @newest = beacon.serial }
 
@@ -173,7 +174,7 @@ fn Follower.take_in(edit self, beacon: Beacon, now: Instant) {
     return
   }
 
-  @basis = Receipt { beacon, arrived: now.steady }
+  @basis = Receipt { beacon, arrived: now }
 }
 
 // ## Terms for the claims
@@ -184,7 +185,7 @@ spec fn is_newer(a: Serial, b: Serial) -> Bool {
 }
 
 spec fn has_lapsed(receipt: Receipt, now: Instant) -> Bool {
-  not (now.steady - receipt.arrived <= 3s and -5s <= now.date - receipt.beacon.sent <= 5s)
+  not (now.steady - receipt.arrived.steady <= 3s and -5s <= now.date - receipt.beacon.sent <= 5s)
 }
 
 spec fn gives_reason_to_stop(heard: Beacon?, basis: Receipt?, now: Instant) -> Bool {
