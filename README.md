@@ -36,7 +36,7 @@ On a real site:
 - A listener shows stop after **3 seconds** without a new beacon. Each notices within a tenth of a second.
 - A calm sample or a resume only counts if it's dated within **2 seconds** of its receiver's clock. A gust or a stop counts however late it is.
 - A listener goes on showing stop for **5 seconds** after a stop beacon, and after beacons that were missing or out of date come back. A resume that was already on its way is out of date by then.
-- A machine that wakes from sleep says stop if its latest sample or resume is dated over **5 seconds** ago. A shorter sleep may go unnoticed.
+- Those 3 seconds are measured by the date too, so time asleep counts as silence, and so does a jump in the date.
 - A send that stalls is given up after a tenth of a second. Each destination has its own socket, so that's all that it can delay a stop for the others.
 
 ## Messages
@@ -54,12 +54,12 @@ Proved of the server's decision (src/monitor.stet), for any samples at any times
 - A sample at or above the stop speed gives a stop at once, and no resume for ten minutes.
 - Work only resumes on ten minutes of calm samples, by both the server's clock and the anemometer's. They all arrived since the server started, each within 2 seconds of its date, with no number skipped and no more than 3 seconds between any two.
 - It only goes on saying resume while that series stays unbroken, up to the last 3 seconds.
-- If the date is over 5 seconds from the latest sample's, as after a sleep, it says stop and the ten minutes begin again.
+- If the date has moved over 3 seconds since the latest sample arrived, as after a sleep, it says stop and the ten minutes begin again.
 - While samples come on time, work goes on below the stop speed, and resumes as soon as the calm has lasted ten minutes. A calm sample that's repeated or late doesn't disturb that, and after any gap the next new, fresh and calm sample begins the count.
 
 Proved of the listener's decision (src/listener/follower.stet), for any beacons in any order:
 - It shows stop at startup, on any stop beacon, and when no new resume has arrived for 3 seconds. It shows no resume for 5 seconds after it hears a stop, or after the first good beacon that follows startup or a silence. So one resume by itself never starts work.
-- It shows stop if the date is over 5 seconds from that of the resume it was showing, as after a sleep.
+- It shows stop if the date has moved over 3 seconds since that resume arrived, as after a sleep.
 - It only shows a resume that's ordered after every stop it has heard, whatever the clocks say.
 - A resume that's repeated, overtaken or dated over 2 seconds away neither leads to work nor keeps it going.
 - Once those 5 seconds are up, it shows the next resume that's fresh and newer than all it has heard. Only a stop beacon, a silence or such a jump in the date ends that resume, or starts the 5 seconds again.

@@ -16,8 +16,8 @@ pub fn now() -> Instant { Instant { date: Clock.now(), steady: Clock.monotonic()
 
 pub fn is_fresh(dated: Moment, now: Instant) -> Bool { (now.date - dated).abs() <= max_offset }
 
-// Whether a message that was fresh when it arrived has stopped counting. The date is checked too,
-// because the steady clock stands still while a machine is asleep.
-pub fn has_expired(dated: Moment, arrived: MonotonicTime, now: Instant) -> Bool {
-  now.steady - arrived > max_silence or (now.date - dated).abs() > max_offset + max_silence
+// Whether a message arrived too long ago to count. The date is checked too, because the steady
+// clock stands still while a machine is asleep.
+pub fn has_expired(arrived: Instant, now: Instant) -> Bool {
+  now.steady - arrived.steady > max_silence or (now.date - arrived.date).abs() > max_silence
 }

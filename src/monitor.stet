@@ -87,10 +87,9 @@ pub fn Monitor.step(edit self, heard: Sample?, now: Instant) -> Verdict {
   // A machine that has slept, or whose date has jumped, says stop and counts from nothing, though
   // its steady clock shows no silence.
   claim if result == :resume {
-    -5s <= now.date - @counted[@counted.size - 1].sample.taken <= 5s
+    -3s <= now.date - @counted[@counted.size - 1].arrived.date <= 3s
+      and -5s <= now.date - @counted[@counted.size - 1].sample.taken <= 5s
   }
-
-  claim if result == :resume { now.date - @counted[@counted.size - 1].arrived.date <= 3s }
 
   claim if old @latest is some(latest) and has_lapsed(latest, now) {
     result != :resume and if result == :settling { @counted.size == 1 }
@@ -139,10 +138,7 @@ pub fn Monitor.step(edit self, heard: Sample?, now: Instant) -> Verdict {
   claim never panics
 
   @clock = now.steady
-  if @latest is some(latest) and has_expired(latest.sample.taken, latest.arrived.steady, now) {
-    @latest = none
-  }
-
+  if @latest is some(latest) and has_expired(latest.arrived, now) { @latest = none }
   if @latest is none { @phase = :no_samples }
   if heard is some(sample) { @take_in(sample, now) }
 
@@ -210,7 +206,7 @@ spec fn arrived_fresh(reading: Reading) -> Bool {
 }
 
 spec fn has_lapsed(reading: Reading, now: Instant) -> Bool {
-  not (now.steady - reading.arrived.steady <= 3s and -5s <= now.date - reading.sample.taken <= 5s)
+  not (now.steady - reading.arrived.steady <= 3s and -3s <= now.date - reading.arrived.date <= 3s)
 }
 
 spec fn is_next(previous: Reading, reading: Reading) -> Bool {
@@ -233,7 +229,7 @@ spec fn lasts_ten_minutes(readings: [Reading]) -> Bool {
 spec fn is_on_time(sample: Sample, previous: Reading?, now: Instant) -> Bool {
   -2s <= now.date - sample.taken <= 2s
     and (if previous is some(reading) {
-      is_next(reading, Reading { sample, arrived: now })
+      is_next(reading, Reading { sample, arrived: now }) and not has_lapsed(reading, now)
     } else {
       true
     })

@@ -1,6 +1,6 @@
 // Decides from the beacons what to show the crew.
 import /share/beacon { Beacon, Serial, Verdict }
-import /share/timing { Instant, has_expired, is_fresh, max_silence }
+import /share/timing { Instant, has_expired, is_fresh }
 
 // How long a stop is shown for once its reason has passed. A resume that was sent before then is no
 // longer fresh, even if the clocks differ by all that they may. That protects the stops that have
@@ -45,7 +45,10 @@ pub type Follower {
     @basis is some(basis) and basis.arrived.steady == @stopped_at
   }
   claim if @status is :told(:resume) {
-    @basis is some(basis) and outranks_every_stop(basis, @history) and @clock - @stopped_at >= 5s
+    @basis is some(basis)
+      and -2s <= basis.arrived.date - basis.beacon.sent <= 2s
+      and outranks_every_stop(basis, @history)
+      and @clock - @stopped_at >= 5s
   }
 
 pub fn Follower.new(now: Instant) -> Follower {
@@ -71,17 +74,16 @@ pub fn Follower.step(edit self, heard: Beacon?, now: Instant) -> Status {
     result == :told(beacon.verdict) and @stopped_at == now.steady
   }
 
-  // A resume is only shown if one arrived in the last three seconds, and the server sent it after
-  // every stop that has been heard.
+  // A resume is only shown if one arrived in the last three seconds by both clocks, and the server
+  // sent it after every stop that has been heard.
   claim if result is :told(:resume) {
-    @basis is some(basis)
-      and now.steady - basis.arrived.steady <= 3s
-      and now.date - basis.arrived.date <= 3s
-      and outranks_every_stop(basis, @history)
+    @basis is some(basis) and not has_lapsed(basis, now) and outranks_every_stop(basis, @history)
   }
 
-  // Nor is one shown that's over five seconds from the date, as it is when a machine has slept.
-  claim if result is :told(:resume) { @basis is some(basis) and not has_lapsed(basis, now) }
+  // Nor is one shown that's dated over five seconds away.
+  claim if result is :told(:resume) {
+    @basis is some(basis) and -5s <= now.date - basis.beacon.sent <= 5s
+  }
 
   // A silence or a sleep counts even if only the next beacon reveals it.
   claim if old @status is :told(:resume) and old @basis is some(basis) and has_lapsed(basis, now) {
@@ -99,10 +101,8 @@ pub fn Follower.step(edit self, heard: Beacon?, now: Instant) -> Status {
     @stopped_at == now.steady
   }
 
-  // A silence starts those five seconds again, whatever was being shown.
-  claim if old @basis is some(basis) and now.steady - basis.arrived.steady > 3s {
-    @stopped_at == now.steady
-  }
+  // A silence or a sleep starts those five seconds again, whatever was being shown.
+  claim if old @basis is some(basis) and has_lapsed(basis, now) { @stopped_at == now.steady }
 
   // No time counts toward them while beacons are missing or out of date, so a resume that was on
   // its way meanwhile can't start work. Nor can any one resume by itself.
@@ -133,26 +133,14 @@ pub fn Follower.step(edit self, heard: Beacon?, now: Instant) -> Status {
   claim never panics
 
   @clock = now.steady
-  @notice_silence(now)
-  if @status is :no_beacons | :out_of_date { @stopped_at = now.steady }
-  if heard is some(beacon) { @take_in(beacon, now) }
-  @status
-}
-
-fn Follower.notice_silence(edit self, now: Instant) {
-  Receipt { beacon, arrived } = @basis else return
-
-  // Only a resume's date has been checked, so any other status goes by the steady clock alone.
-  is_silent = if @status is :told(:resume) {
-    has_expired(beacon.sent, arrived.steady, now)
-  } else {
-    now.steady - arrived.steady > max_silence
-  }
-
-  if is_silent {
+  if @basis is some(basis) and has_expired(basis.arrived, now) {
     @status = :no_beacons
     @basis = none
   }
+
+  if @status is :no_beacons | :out_of_date { @stopped_at = now.steady }
+  if heard is some(beacon) { @take_in(beacon, now) }
+  @status
 }
 
 // A stop is obeyed however old it looks. A resume has to be the newest beacon so far, and fresh.
@@ -185,7 +173,7 @@ spec fn is_newer(a: Serial, b: Serial) -> Bool {
 }
 
 spec fn has_lapsed(receipt: Receipt, now: Instant) -> Bool {
-  not (now.steady - receipt.arrived.steady <= 3s and -5s <= now.date - receipt.beacon.sent <= 5s)
+  not (now.steady - receipt.arrived.steady <= 3s and -3s <= now.date - receipt.arrived.date <= 3s)
 }
 
 spec fn gives_reason_to_stop(heard: Beacon?, basis: Receipt?, now: Instant) -> Bool {
