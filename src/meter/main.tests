@@ -6,6 +6,8 @@ test "speeds are rounded up" {
   expect parse_speed("10.001") == 10.01 and parse_speed("14.999") == 15
 }
 
+test "a reading that's off the scale is a gust" { expect parse_speed("99999999") == 42_949_672.95 }
+
 test "a speed with two places is exact" (speed: Speed) { expect parse_speed("{speed}") == speed }
 
 test "what isn't a speed is never taken for calm" {
