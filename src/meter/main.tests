@@ -8,6 +8,11 @@ test "speeds are rounded up" {
 
 test "a reading that's off the scale is a gust" { expect parse_speed("99999999") == 42_949_672.95 }
 
+test "any reading at or above a stop speed is sent as one" (stop: Speed, excess: u64) {
+  hundredths = i128(stop.units) + i128(excess)
+  expect parse_speed("{hundredths}e-2") is some(speed) and speed >= stop
+}
+
 test "a speed with two places is exact" (speed: Speed) { expect parse_speed("{speed}") == speed }
 
 test "what isn't a speed is never taken for calm" {
