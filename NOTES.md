@@ -23,5 +23,5 @@
 - A server that's told to shut down, or whose socket has failed, sends a last stop, and a listener prints one.
 - SIGTERM and SIGINT shut either down with exit code 0. After SIGHUP, SIGQUIT or SIGXCPU it shuts down in the same way, and then ends by that signal.
 - A server doesn't start if it can't read or save its state file. If the file is missing, it numbers its run from the date. If that's lower than an earlier run, listeners show stop until they're restarted.
-- The meter rounds speeds up to two places. A line that isn't a speed is logged, and counts as a lost sample.
+- The meter rounds speeds up to two places, and sends one that's too large for a sample as the largest. A line that isn't a speed is logged, and counts as a lost sample.
 - Datagrams with the wrong key, samples with a wrong date and failed sends are each logged at most once a minute.

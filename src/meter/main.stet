@@ -14,11 +14,12 @@ data Options is cli.Cli {
   to: settings.Peer,  // the server's address
 }
 
-// Rounds up, so that the wind is never reported as weaker than it is.
+// Rounds up, so that the wind is never reported as weaker than it is. A reading that's too large
+// for a sample is sent as the largest, which is at or above any stop speed.
 fn parse_speed(line: [u8]) -> Speed? {
   speed = try line.trim().to_float()
   if speed < 0.0 { return none }
-  Speed.of(try Hundredths.from_float(speed, :up))
+  Speed.of(try Hundredths.from_float(min(speed, 42_949_672.95), :up))
 }
 
 // The exit code is 2 for a bad option, and 1 for any other failure.

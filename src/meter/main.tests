@@ -16,7 +16,7 @@ test "any reading at or above a stop speed is sent as one" (stop: Speed, excess:
 test "a speed with two places is exact" (speed: Speed) { expect parse_speed("{speed}") == speed }
 
 test "what isn't a speed is never taken for calm" {
-  expect parse_speed(each("", "ERR", "NaN", "inf", "-1", "-0.001", "1e30", "5 m/s")) is none
+  expect parse_speed(each("", "ERR", "NaN", "inf", "-1", "-0.001", "-1e30", "5 m/s")) is none
 }
 
 test "each line is sent twice, and an unreadable one leaves a gap" with scenarios {
