@@ -65,8 +65,9 @@ Proved of the listener's decision (src/listener/follower.stet), for any beacons 
 - Once those 5 seconds are up, it shows the next resume that's fresh and newer than all it has heard. Only a stop beacon, a silence or such a jump in the date ends that resume, or starts the 5 seconds again.
 
 Proved of the code around those decisions:
-- Both loops decide on each message that they receive before they take the next. The server decides by the speeds in its options.
+- Both loops decide on each message that they receive before they take the next, and neither replaces its decision's memory with a new one. The server decides by the speeds in its options.
 - The server only sends a resume if that's its latest decision. A changed verdict always gives a beacon, with a higher number, which goes to the sender before anything more is received.
+- However the server's loop ends, its last verdict is a stop, and any beacon for it goes to the sender.
 - The listener's loop only shows a resume if that's its latest decision, and its other lines say stop. Whenever it waits for a beacon, the last line that it gave to be printed is its latest decision.
 - Receiving only fails if the socket is closed or broken, and not if it's refused. It returns nothing that the signature check hasn't passed.
 - Both messages read back as they were written. No message can crash a decoder or a decision.

@@ -39,6 +39,10 @@ claim before Announcer.next(_, verdict, now) {
   verdict != :resume or (last Monitor.step(_, _, decided) returned :resume and decided == now)
 }
 
+// One monitor sees every sample and one announcer numbers every beacon, so neither starts over.
+claim before Monitor.new(_) { Monitor.step never called }
+claim before Announcer.new(_) { Announcer.next never called }
+
 // Beacons carry the run number that was saved.
 claim before Announcer.new(run) { last runs.begin returned saved and run == saved }
 

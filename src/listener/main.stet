@@ -22,6 +22,9 @@ data Options is cli.Cli {
 // Apart from the help, every line goes through `show`.
 claim never uses Stdout except [show, cli.read]
 
+// One follower hears every beacon, so no stop is forgotten.
+claim before Follower.new(_) { Follower.step never called }
+
 // The follower is given the beacon that was just received, and the time.
 claim before Follower.step(_, heard, now) {
   (last timing.now returned time and time == now)
