@@ -4,6 +4,11 @@
 - **Is one lost sample a gap?** Here it is, since it may have been the gust. On a network that loses many datagrams, work may seldom resume.
 - **Do lost beacons cost the crew ten minutes?** Here they don't. The listener shows stop while they're missing, and follows the server again once they've been back for five seconds, since the server never lost sight of the wind.
 - **Who may send samples and beacons?** The spec doesn't say. Here only those who have the site's key, or anybody on the network could send a crew back up.
+- **May a recording stop work?** Here a signed gust or stop counts however old it is, so anybody who has recorded one can keep the site stopped without the key. Ignoring old ones would end that, but would also ignore a real gust from an anemometer whose clock is wrong.
+- **How long may a crew miss a stop?** If every stop beacon is lost and the last resume is delayed, here it's up to five seconds, plus the difference between the clocks. Shorter limits on silence and lateness would cut that, and stop work more often on a poor network.
+- **Should a listener follow a server whose run number has gone down?** That takes a lost state file and a wrong clock. Here it shows stop until it's restarted. Following it would leave only the dates to keep out an old resume.
+- **Can the meter trust its input?** Here it dates a line when it reads it, and takes any number at its word, even an `18.5` that was cut off as `1`. Only a date and a checksum from the anemometer could show that a line is old or damaged.
+- **Should a listener exit if it can't print?** Here it carries on and drops the lines, even if its display has closed the pipe. Exiting would let a supervisor restart both.
 
 ## Rules that must always hold
 1. One gust at or above the stop speed stops work at once.

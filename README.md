@@ -29,7 +29,7 @@ On a real site:
 - Keep the clocks within a second of each other. If they're over two seconds apart, crews see stop.
 - Keep the `--state` file. It holds one number, which puts beacons in order across restarts.
 - Speeds have two decimal places, in any unit that the samples and both options share. Send a sample about once a second.
-- A listener that's killed outright, as by `kill -9`, or is suspended or hung, can't say stop. If its lines cease, treat that as stop.
+- A listener that's killed outright, as by `kill -9`, or is suspended or hung, can't say stop. If its lines cease, treat that as stop. Do the same for a line that's dated more than a few seconds ago, since a display that falls behind is given the old lines first.
 
 ## Timing
 - The server says stop after **3 seconds** without a sample, or as soon as it sees that one was lost.
@@ -55,7 +55,7 @@ Proved of the server's decision (src/monitor.stet), for any samples at any times
 - Work only resumes on ten minutes of calm samples, by both the server's clock and the anemometer's. They all arrived since the server started, each within 2 seconds of its date, with no number skipped and no more than 3 seconds between any two.
 - It only goes on saying resume while that series stays unbroken, up to the last 3 seconds.
 - If the date has moved over 3 seconds since the latest sample arrived, as after a sleep, it says stop and the ten minutes begin again.
-- While samples come on time, work goes on below the stop speed, and resumes as soon as the calm has lasted ten minutes. A calm sample that's repeated or late doesn't disturb that, and after any gap the next new, fresh and calm sample begins the count.
+- While samples come on time and the date doesn't jump, work goes on below the stop speed, and resumes as soon as the calm has lasted ten minutes. A calm sample that's repeated or late doesn't disturb that, and after any gap the next new, fresh and calm sample begins the count.
 
 Proved of the listener's decision (src/listener/follower.stet), for any beacons in any order:
 - It shows stop at startup, on any stop beacon, and when no new resume has arrived for 3 seconds. It shows no resume for 5 seconds after it hears a stop, or after the first good beacon that follows startup or a silence. So one resume by itself never starts work.
@@ -78,10 +78,10 @@ Checked at run time: that the steady clock never goes back, on every decision, a
 Only tested:
 - Reading the clocks, and printing a line.
 - That every destination is sent the signed beacon even while others stall, and that neither a send nor a receive waits much over a tenth of a second.
-- The last stop at a shutdown, and the listener's if its socket fails.
+- That a signal ends each loop, that it doesn't cancel the server's last stop, and that the listener prints one.
 - That the server saves and uses that number, so that runs rise through crashes and power cuts.
 - The signature check itself, that a message which passes it is handed on, and the meter.
 
 The rules take the time as an argument, and the programs run unchanged on a simulated clock and network. test/real_sockets.py tries the built programs with a real broadcast, floods and a log that nobody reads, and slow/ten_minutes.sh waits out the real ten minutes. Stalled and refused sockets are only simulated, and a sleep is only tried as a jump in the date.
 
-Two things rest on assumptions. A listener can't order a resume against a stop that it never heard, such as one from before it started, so there it relies on the dates. And the signatures use a library that no cryptographer has reviewed.
+Two things rest on assumptions. A listener can't order a resume against a stop that it never heard, so there it relies on the dates: it can show resume for up to 5 seconds after that stop, plus however far its clock is behind the server's. And the signatures use a library that no cryptographer has reviewed.
