@@ -34,9 +34,9 @@ On a real site:
 ## Timing
 - The server says stop after **3 seconds** without a sample, or as soon as it sees that one was lost.
 - A listener shows stop after **3 seconds** without a new beacon. Each notices within a tenth of a second.
+- Those 3 seconds are measured by the date too, so time asleep counts as silence, and so does a jump in the date.
 - A calm sample or a resume only counts if it's dated within **2 seconds** of its receiver's clock. A gust or a stop counts however late it is.
 - A listener goes on showing stop for **5 seconds** after a stop beacon, and after beacons that were missing or out of date come back. A resume that was already on its way is out of date by then.
-- Those 3 seconds are measured by the date too, so time asleep counts as silence, and so does a jump in the date.
 - A send that stalls is given up after a tenth of a second. Each destination has its own socket, so that's all that it can delay a stop for the others.
 
 ## Messages
