@@ -25,7 +25,7 @@
 - A stop beacon that arrives late or twice still stops that crew for five seconds.
 - A silence starts a listener's five seconds again even if it was already showing stop, so beacons that come over three seconds apart never start work.
 - A refused receive is ignored. A server or a listener whose socket has failed exits with 1.
-- A server that's told to shut down, or whose socket has failed, sends a last stop, and a listener prints one.
+- A server that's told to shut down, or whose socket has failed, sends a last stop unless it has just sent the same one. A listener prints one.
 - SIGTERM and SIGINT shut either down with exit code 0. After SIGHUP, SIGQUIT or SIGXCPU it shuts down in the same way, and then ends by that signal.
 - A server doesn't start if it can't read or save its state file. If the file is missing, it numbers its run from the date. If that's lower than an earlier run, listeners show stop until they're restarted.
 - The meter rounds speeds up to two places, and sends one that's too large for a sample as the largest. A line that isn't a speed is logged, and counts as a lost sample.

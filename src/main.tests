@@ -1,4 +1,5 @@
 // These tests run the real server on a simulated network and clock.
+import sockets
 import server/scenarios {
   checkpoint, kill, move_clock, power_loss, read_file, remove_file, run_command, send_sigterm,
   start, start_command, udp_connect_to, udp_listen_at, wait, write_bytes,
@@ -257,6 +258,7 @@ fn is_earlier(a: Beacon, b: Beacon) -> Bool {
 test "serials rise through crashes and power cuts, even as the clock goes back" {
   with_server(() => {
     before = more_beacons()
+    since = checkpoint()
     simulate(() => {
       move_clock(-1h)
       start([])
@@ -265,16 +267,37 @@ test "serials rise through crashes and power cuts, even as the clock goes back" 
 
     wait(1s)
     power_loss()
-    during = more_beacons()
+    wait(1s)
+    during = waiting_beacons()
+    could_not_start = since.exit_codes().last() == 1
+    expect could_not_start or not during.is_empty()
     move_clock(-1h)
     start([])
     after = more_beacons()
 
+    expect before.all(news => after.all(later => is_earlier(news, later)))
     for news in during {
       expect before.all(old_news => is_earlier(old_news, news))
       expect during.all(other => other.serial != news.serial or other == news)
       expect after.all(later => is_earlier(news, later))
     }
+  })
+}
+
+test "serials rise past a start that couldn't open its socket" {
+  with_server(() => {
+    wait(1s)
+    kill()
+    before = more_beacons()
+    since = checkpoint()
+    sockets.Datagrams.open.answer_next(:failed(:other))
+    start([])
+    wait(1s)
+    expect since.exit_codes() == [1] and since.was_logged("couldn't open a socket")
+    expect waiting_beacons().is_empty()
+    move_clock(-1h)
+    start([])
+    expect more_beacons().all(later => before.all(news => is_earlier(news, later)))
   })
 }
 
