@@ -45,9 +45,12 @@ Each datagram is one message, followed by its 32-byte HMAC-SHA-256 under `WIND_K
 | Message | Fields, with their sizes in bytes |
 |-|-|
 | Sample | `WHS1` (4), number (8), date taken (8), speed in hundredths (4) |
-| Beacon | `WHB1` (4), run (8), number (8), date sent (8), verdict (1) |
+| Beacon | `WHB2` (4), run (8), number (8), date sent (8), verdict (1), wind in hundredths (4), seconds left (2) |
+| Older beacon | `WHB1` (4), run (8), number (8), date sent (8), verdict (1) |
 
-A sample's number rises by one with each measurement, and a sample may be sent more than once. Beacons are ordered by run, and then by number. Verdict 4 is resume. The others are stops: 1 for missing samples, 2 for wind, and 3 while the ten minutes are counted.
+A sample's number rises by one with each measurement, and a sample may be sent more than once. Beacons are ordered by run, and then by number. Verdict 4 is resume. The others are stops: 1 for missing samples, 2 for wind that's too strong, 5 for wind that isn't calm yet, and 3 while the ten minutes are counted.
+
+A beacon ends after the last figure that it has. So it's 29 bytes for verdict 1, which has none, 35 for verdict 3, whose seconds left run from 600 to 1, and 33 for the others. A listener also follows older beacons, which have verdicts 1 to 4, and shows them without figures. An older listener shows `STOP: no beacons` for this server, so upgrade the listeners first.
 
 ## What's proved, and what's tested
 Proved of the server's decision (src/monitor.stet), for any samples at any times:

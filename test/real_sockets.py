@@ -43,7 +43,7 @@ def await_verdict(tap, wanted, each_beacon=lambda: None):
     while time.monotonic() < deadline:
         datagram = tap.recv(100)
         magic, run, _, sent, verdict = struct.unpack(">4sQQqB", datagram[:29])
-        assert magic == b"WHB1" and datagram == signed(datagram[:29]) and sent <= micros()
+        assert magic == b"WHB2" and datagram == signed(datagram[:29]) and sent <= micros()
         assert verdict != RESUME
         if verdict == wanted:
             return run

@@ -44,7 +44,7 @@ fn working() -> Rig {
   rig
 }
 
-fn any_stop() -> Verdict { each<Verdict>(:no_samples, :windy, :settling) }
+fn any_stop() -> Verdict { each<Verdict>(:no_samples, :windy, :not_calm, :settling) }
 
 test "a listener shows stop at startup, even to a resume" {
   var rig = Rig {}
