@@ -31,6 +31,16 @@ On a real site:
 - Speeds have two decimal places, in any unit that the samples and both options share. Send a sample about once a second.
 - A listener that's killed outright, as by `kill -9`, or is suspended or hung, can't say stop. If its lines cease, treat that as stop. Do the same for a line that's dated more than a few seconds ago, since a display that falls behind is given the old lines first.
 
+## What crews see
+| Line | The wind that it gives |
+|-|-|
+| `RESUME (wind 12.30)` | The newest sample that arrived in time |
+| `STOP: waiting for ten calm minutes (wind 4.20, 7:31 left)` | The same |
+| `STOP: the wind is too strong (wind 16.20)` | The last sample to stop work or keep it stopped, even a late one. It was at or above the stop speed |
+| `STOP: the wind is not calm yet (wind 10.01)` | The same, but it was between the two speeds |
+
+Other lines have no figures. Nor does a stop whose beacon is ordered before one already heard, or is dated over 2 seconds away. A change of figures alone waits for the next beacon and the next line.
+
 ## Timing
 - The server says stop after **3 seconds** without a sample, or as soon as it sees that one was lost.
 - A listener shows stop after **3 seconds** without a new beacon. Each notices within a tenth of a second.

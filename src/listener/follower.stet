@@ -1,5 +1,5 @@
 // Decides from the beacons what to show the crew.
-import /share/beacon { Beacon, Serial, Verdict }
+import /share/beacon { Beacon, Figures, Serial, Verdict }
 import /share/timing { Instant, has_expired, is_fresh }
 
 // How long a stop is shown for once its reason has passed. A resume that was sent before then is no
@@ -25,7 +25,8 @@ data Receipt { beacon: Beacon, arrived: Instant }
 
 pub type Follower {
   status: Status = :no_beacons,
-  basis: Receipt? = none,  // the beacon that the status came from
+  basis: Receipt? = none,    // the beacon that the status came from
+  figures: Figures? = none,  // that beacon's, unless they're out of date
   newest: Serial? = none,
   stopped_at: MonotonicTime,  // the last time that there was a reason to stop
   clock: MonotonicTime,       // the time of the last step
@@ -49,6 +50,7 @@ pub type Follower {
       and -2s <= basis.arrived.date - basis.beacon.sent <= 2s
       and outranks_every_stop(basis, @history)
       and @clock - @stopped_at >= 5s
+      and @figures == basis.beacon.figures
   }
 
 pub fn Follower.new(now: Instant) -> Follower {
@@ -130,6 +132,23 @@ pub fn Follower.step(edit self, heard: Beacon?, now: Instant) -> Status {
       }
   }
 
+  // A stop has its own figures, unless it has been overtaken or is dated over two seconds away.
+  claim if heard is some(beacon) and beacon.verdict is not :resume {
+    @shown_figures() == if is_current(beacon, old @history, now) { beacon.figures } else { none }
+  }
+
+  // A resume has those of the beacon that it rests on, and one that's ignored changes none.
+  claim if result is :told(:resume) {
+    @basis is some(basis) and @shown_figures() == basis.beacon.figures
+  }
+
+  claim if heard is none
+      or (heard is some(beacon)
+        and beacon.verdict is :resume
+        and not is_news(beacon, old @history, now)) {
+    @shown_figures() == if result == old @status { (old self).shown_figures() } else { none }
+  }
+
   claim never panics
 
   @clock = now.steady
@@ -141,6 +160,11 @@ pub fn Follower.step(edit self, heard: Beacon?, now: Instant) -> Status {
   if @status is :no_beacons | :out_of_date { @stopped_at = now.steady }
   if heard is some(beacon) { @take_in(beacon, now) }
   @status
+}
+
+// The figures to show beside the latest status. The listener's own stops have none.
+pub fn Follower.shown_figures(self) -> Figures? {
+  if @status is :told(_) { @figures } else { none }
 }
 
 // A stop is obeyed however old it looks. A resume has to be the newest beacon so far, and fresh.
@@ -163,6 +187,11 @@ fn Follower.take_in(edit self, beacon: Beacon, now: Instant) {
   }
 
   @basis = Receipt { beacon, arrived: now }
+  @figures = if @newest == beacon.serial and is_fresh(beacon.sent, now) {
+    beacon.figures
+  } else {
+    none
+  }
 }
 
 // ## Terms for the claims
@@ -190,4 +219,9 @@ spec fn outranks_every_stop(resume: Receipt, history: [Receipt]) -> Bool {
 spec fn is_news(beacon: Beacon, history: [Receipt], now: Instant) -> Bool {
   -2s <= now.date - beacon.sent <= 2s
     and every receipt in history { is_newer(beacon.serial, receipt.beacon.serial) }
+}
+
+spec fn is_current(beacon: Beacon, history: [Receipt], now: Instant) -> Bool {
+  -2s <= now.date - beacon.sent <= 2s
+    and every receipt in history { not is_newer(receipt.beacon.serial, beacon.serial) }
 }

@@ -9,15 +9,15 @@ type Rig {
   serial: Serial = Serial { run: 1, number: 0 },
 }
 
-fn Rig.issue(edit self, verdict: Verdict) -> Beacon {
+fn Rig.issue(edit self, verdict: Verdict, figures: Figures? = none) -> Beacon {
   @serial.number += 1
-  Beacon { serial: @serial, sent: at(@elapsed).date, verdict }
+  Beacon { serial: @serial, sent: at(@elapsed).date, verdict, figures }
 }
 
 fn Rig.deliver(edit self, beacon: Beacon) -> Status { @follower.step(beacon, at(@elapsed)) }
 
-fn Rig.tell(edit self, verdict: Verdict) -> Status {
-  beacon = @issue(verdict)
+fn Rig.tell(edit self, verdict: Verdict, figures: Figures? = none) -> Status {
+  beacon = @issue(verdict, figures)
   @deliver(beacon)
 }
 
@@ -179,4 +179,46 @@ test "every status but resume is worded as stop" (status: Status) {
   } else {
     status.words().starts_with("STOP: ")
   }
+}
+
+const breeze: Figures = Figures { wind: 4.2 }
+const gale: Figures = Figures { wind: 20 }
+
+test "a stop only has figures if it's dated within two seconds" {
+  var rig = working()
+  stop = rig.issue(any_stop(), gale)
+  (offset, figures) = each<(Duration, Figures?)>((2s, gale), (2001ms, none))
+  sent = stop.sent + offset * each(-1, 1)
+  expect rig.deliver(Beacon { ..stop, sent }) == :told(stop.verdict)
+  expect rig.follower.shown_figures() == figures
+}
+
+test "a repeated stop keeps its figures until it's overtaken" {
+  var rig = working()
+  stop = rig.issue(:windy, gale)
+  for _ in 0..2 {
+    expect rig.deliver(stop) == :told(:windy) and rig.follower.shown_figures() == gale
+  }
+
+  if each(true, false) { rig.restart_server() }
+  _ = rig.tell(each(Verdict.all), breeze)
+  expect rig.deliver(stop) == :told(:windy) and rig.follower.shown_figures() is none
+}
+
+test "an ignored resume changes no figure" {
+  var rig = working()
+  overtaken = rig.issue(:resume, breeze)
+  verdict = each<Verdict>(:resume, :windy)
+  _ = rig.tell(verdict, gale)
+  late = Beacon { ..rig.issue(:resume, breeze), sent: at(0s).date }
+  expect rig.deliver(each(overtaken, late)) == :told(verdict)
+  expect rig.follower.shown_figures() == gale
+}
+
+test "the listener's own stops have no figures" {
+  var rig = Rig {}
+  beacon = rig.issue(:resume, breeze)
+  expect rig.deliver(beacon) == :confirming and rig.follower.shown_figures() is none
+  expect rig.wait(4s) == :no_beacons and rig.follower.shown_figures() is none
+  expect rig.deliver(beacon) == :out_of_date and rig.follower.shown_figures() is none
 }

@@ -3,7 +3,7 @@ import cli
 import net
 import serving
 import tasks
-import /share/beacon
+import /share/beacon { Figures }
 import /share/link { Receiver }
 import /share/shutdown
 import /share/site_key
@@ -35,14 +35,26 @@ claim before Follower.step(_, heard, now) {
       })
 }
 
-fn show(words: Literal) {
-  Console.line("{Moment.from_seconds(Clock.now().seconds())} {words}")
+fn describe(figures: Figures?) -> LogLine {
+  Figures { wind, seconds_left } = figures else return ""
+  match seconds_left {
+    some(left) => " (wind {wind}, {left / 60}:{(left % 60).zero_pad(2)} left)"
+    none => " (wind {wind})"
+  }
+}
+
+fn show(words: Literal, figures: Figures? = none) {
+  Console.line("{Moment.from_seconds(Clock.now().seconds())} {words}{describe(figures)}")
 }
 
 fn follow(edit receiver: Receiver) {
   // Every line says stop, unless the follower has just decided on a resume.
   claim before show(words) {
     words.starts_with("STOP: ") or last Follower.step returned :told(:resume)
+  }
+
+  claim before show(_, figures) {
+    figures is none or (last Follower.shown_figures returned latest and figures == latest)
   }
 
   // Nothing more is received until the last message has been decided on, and the latest line shows
@@ -64,7 +76,7 @@ fn follow(edit receiver: Receiver) {
     now = timing.now()
     status = follower.step(heard, now)
     if status != shown or now.steady - shown_at >= repeat_interval {
-      show(status.words())
+      show(status.words(), follower.shown_figures())
       shown = status
       shown_at = now.steady
     }

@@ -22,9 +22,14 @@ fn shown(since: Checkpoint) -> List<Text> {
   since.output().lines().map(line => copy (line.cut(' ').1 else panic("a line begins with a time")))
 }
 
-fn datagram(number: u64, verdict: Verdict, key: Str = test_keys.key) -> List<u8> {
+fn datagram(
+  number: u64,
+  verdict: Verdict,
+  figures: Figures? = none,
+  key: Str = test_keys.key,
+) -> List<u8> {
   sent = Moment.from_ms(checkpoint().at)
-  signed(beacon.encode(Beacon { serial: Serial { run: 1, number }, sent, verdict }), key)
+  signed(beacon.encode(Beacon { serial: Serial { run: 1, number }, sent, verdict, figures }), key)
 }
 
 fn send(bytes: [u8]) { _ = write_bytes("server", bytes, 1ms) }
@@ -136,5 +141,79 @@ test "the last line is stop if the socket fails" {
     Udp.receive.answer_next(each(:closed, :malformed))
     wait(200ms)
     expect shown(since).last() == "STOP: the listener has ended" and since.exit_codes() == [1]
+  })
+}
+
+test "a line carries its beacon's figures" {
+  with_listener(since => {
+    resume(since)
+    waiting = "STOP: waiting for ten calm minutes"
+    (verdict, figures, line) = each<(Verdict, Figures, Text)>(
+      (:resume, Figures { wind: 12.3 }, "RESUME (wind 12.30)"),
+      (:windy, Figures { wind: 16.2 }, "STOP: the wind is too strong (wind 16.20)"),
+      (:windy, Figures { wind: 42_949_672.95 }, "STOP: the wind is too strong (wind 42949672.95)"),
+      (:not_calm, Figures { wind: 10.01 }, "STOP: the wind is not calm yet (wind 10.01)"),
+      (:settling, Figures { wind: 10, seconds_left: 600 }, "{waiting} (wind 10.00, 10:00 left)"),
+      (:settling, Figures { wind: 4.2, seconds_left: 451 }, "{waiting} (wind 4.20, 7:31 left)"),
+      (:settling, Figures { wind: 0, seconds_left: 1 }, "{waiting} (wind 0.00, 0:01 left)"),
+    )
+    send(datagram(20, verdict, figures))
+    wait(1100ms)
+    expect shown(since).last() == line
+  })
+}
+
+test "a change of figures alone doesn't hurry a line" {
+  with_listener(_ => {
+    since = checkpoint()
+    send(datagram(1, :windy, Figures { wind: 15 }))
+    send(datagram(2, :windy, Figures { wind: 18.5 }))
+    wait(900ms)
+    expect shown(since) == ["STOP: the wind is too strong (wind 15.00)"]
+    wait(200ms)
+    expect shown(since)[1..] == ["STOP: the wind is too strong (wind 18.50)"]
+  })
+}
+
+// Sends resumes, and expects `line` at the first that's five seconds after a stop, and no sooner.
+fn confirm(stopped: Checkpoint, line: Str, resume_datagram: fn(u64) -> List<u8>) {
+  for number in 30..42 {
+    wait(500ms)
+    is_due = checkpoint().at - stopped.at >= 5000
+    send(resume_datagram(u64(number)))
+    expect shown(stopped).last() == if is_due { line } else { "STOP: confirming a resume" }
+  }
+}
+
+test "earlier beacons that arrive again show none of their figures" {
+  with_listener(since => {
+    resume(since)
+    earlier_stop = datagram(20, :settling, Figures { wind: 4.2, seconds_left: 1 })
+    earlier_resume = datagram(21, :resume, Figures { wind: 4.2 })
+    send(datagram(22, :resume, Figures { wind: 12.3 }))
+    send(earlier_resume)
+    wait(1100ms)
+    expect shown(since).last() == "RESUME (wind 12.30)"
+
+    stopped = checkpoint()
+    send(earlier_stop)
+    expect shown(since).last() == "STOP: waiting for ten calm minutes"
+    confirm(stopped, "RESUME (wind 12.30)", number => datagram(number, :resume, Figures {
+      wind: 12.3,
+    }))
+  })
+}
+
+fn old_datagram(number: u64, code: u8) -> List<u8> {
+  sent = u64(checkpoint().at * 1000)
+  signed(concat(["WHB1", u64(1).be_bytes(), number.be_bytes(), sent.be_bytes(), [code]]))
+}
+
+test "an older server is followed, without figures" {
+  with_listener(since => {
+    stopped = checkpoint()
+    send(old_datagram(0, 2))
+    expect shown(since).last() == "STOP: the wind is too strong"
+    confirm(stopped, "RESUME", number => old_datagram(number, 4))
   })
 }
