@@ -19,9 +19,9 @@ Build with `stet release`. This runs a whole site on one machine, with a steady 
 The listener prints lines like these. `kill %1 %2` ends it and the server.
 
     2027-01-06T08:00:00.000Z STOP: no beacons
-    2027-01-06T08:00:01.000Z STOP: waiting for ten calm minutes
+    2027-01-06T08:00:01.000Z STOP: waiting for ten calm minutes (wind 4.20, 10:00 left)
     2027-01-06T08:10:01.000Z STOP: confirming a resume
-    2027-01-06T08:10:06.000Z RESUME
+    2027-01-06T08:10:06.000Z RESUME (wind 4.20)
 
 On a real site:
 - Give the server `--listen :9000` and the network's IPv4 broadcast address, as in `--to 192.168.1.255:9001`. Repeat `--to` for more networks or single listeners. Give each listener `--listen :9001`.
@@ -38,6 +38,8 @@ On a real site:
 | `STOP: waiting for ten calm minutes (wind 4.20, 7:31 left)` | The same |
 | `STOP: the wind is too strong (wind 16.20)` | The last sample to stop work or keep it stopped, even a late one. It was at or above the stop speed |
 | `STOP: the wind is not calm yet (wind 10.01)` | The same, but it was between the two speeds |
+
+The time left is ten minutes less the calm that's been counted, by whichever of the server's and the anemometer's clocks gives less, rounded up to a second. Only a sample changes it.
 
 Other lines have no figures. Nor does a stop whose beacon is ordered before one already heard, or is dated over 2 seconds away. A change of figures alone waits for the next beacon and the next line.
 

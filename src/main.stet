@@ -35,8 +35,13 @@ claim before Sender.send(_, message) {
     and (news.verdict != :resume or last Monitor.step returned :resume)
 }
 
-claim before Announcer.next(_, verdict, now) {
+claim before Announcer.next(_, verdict, _, now) {
   verdict != :resume or (last Monitor.step(_, _, decided) returned :resume and decided == now)
+}
+
+// The figures are the monitor's.
+claim before Announcer.next(_, _, figures, _) {
+  figures is none or (last Monitor.figures returned latest and figures == latest)
 }
 
 // One monitor sees every sample and one announcer numbers every beacon, so neither starts over.
@@ -76,7 +81,9 @@ fn next_sample(edit receiver: Receiver, edit warnings: Warnings) -> Sample? {
 
 // Listeners would notice the silence, but this tells them sooner.
 fn send_last_stop(edit announcer: Announcer, edit sender: Sender) {
-  if announcer.next(:no_samples, timing.now()) is some(news) { sender.send(beacon.encode(news)) }
+  if announcer.next(:no_samples, none, timing.now()) is some(news) {
+    sender.send(beacon.encode(news))
+  }
 }
 
 // One task does everything, so a resume can't go on being sent while the samples go unread.
@@ -90,7 +97,7 @@ fn serve(edit receiver: Receiver, edit sender: Sender, limits: Limits, run: u64)
 
   claim before Receiver.receive(_) {
     (if last Monitor.step returned verdict {
-      last Announcer.next(_, said, _) returned _ and said == verdict
+      last Announcer.next(_, said, _, _) returned _ and said == verdict
     })
       and (if last Announcer.next returned some(news) {
         last Sender.send(_, message) returned _ and message == beacon.encode(news)
@@ -98,7 +105,7 @@ fn serve(edit receiver: Receiver, edit sender: Sender, limits: Limits, run: u64)
   }
 
   // However this ends, the last verdict is a stop, and any beacon for it has gone to the sender.
-  claim last Announcer.next(_, said, _) returned _ and said != :resume
+  claim last Announcer.next(_, said, _, _) returned _ and said != :resume
   claim after Announcer.next returned some(news) {
     Sender.send(message: beacon.encode(news)) returned _
   }
@@ -111,7 +118,8 @@ fn serve(edit receiver: Receiver, edit sender: Sender, limits: Limits, run: u64)
     }
 
     now = timing.now()
-    if announcer.next(monitor.step(heard, now), now) is some(news) {
+    verdict = monitor.step(heard, now)
+    if announcer.next(verdict, monitor.figures(), now) is some(news) {
       sender.send(beacon.encode(news))
     }
   }

@@ -82,6 +82,20 @@ test "work resumes after ten calm minutes, and a gust stops it without waiting f
   })
 }
 
+test "a change of figures waits for the next beacon, and a change of words doesn't" {
+  with_server(() => {
+    var meter = Meter {}
+    meter.send(15)
+    first = waiting_beacons().last() else panic("no beacon came")
+    meter.send(18.5)
+    second = next_beacon() else panic("no beacon came")
+    expect first.figures?.wind == 15 and second.figures?.wind == 18.5
+    expect second.sent - first.sent >= 500ms
+    meter.send(12)
+    expect next_beacon(1ms)?.verdict == :not_calm
+  })
+}
+
 test "every destination gets the same beacons" {
   with_server("--to 127.0.0.1:9003 --to 127.0.0.1:9004", () => {
     udp_listen_at("roof", 9003)

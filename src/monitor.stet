@@ -1,5 +1,5 @@
 // Decides from the samples whether crews may work.
-import /share/beacon { Verdict }
+import /share/beacon { Figures, Verdict }
 import /share/sample { Sample, Speed }
 import /share/timing { Instant, has_expired, is_fresh, max_silence }
 
@@ -10,7 +10,7 @@ pub data Limits { stop: Speed, calm: Speed } where calm < stop
 
 data Reading { sample: Sample, arrived: Instant }
 
-type Phase = no_samples | windy | settling(since: Reading) | working
+type Phase = no_samples | windy(Speed) | not_calm(Speed) | settling(since: Reading) | working
 
 pub type Monitor {
   limits: Limits,
@@ -31,6 +31,8 @@ pub type Monitor {
   }
   claim if @phase is :settling(since) {
     @counted.first() == since
+      and @latest is some(latest)
+      and 0s <= calm_between(since, latest) < 10m
       and (every reading in @counted { reading.sample.speed <= @limits.calm })
       and (every reading in @history {
         reading.sample.speed <= @limits.calm or reading.arrived.steady <= since.arrived.steady
@@ -111,7 +113,7 @@ pub fn Monitor.step(edit self, heard: Sample?, now: Instant) -> Verdict {
         @counted == old @counted + [Reading { sample, arrived: now }]
           and result == if lasts_ten_minutes(@counted) { :resume } else { :settling }
       }
-      :no_samples | :windy => if sample.speed <= @limits.calm {
+      :no_samples | :windy(_) | :not_calm(_) => if sample.speed <= @limits.calm {
         result == :settling and @counted == [Reading { sample, arrived: now }]
       }
     }
@@ -135,6 +137,12 @@ pub fn Monitor.step(edit self, heard: Sample?, now: Instant) -> Verdict {
     }
   }
 
+  // The last sample to stop work or keep it stopped gives the words and the speed, however late.
+  claim if heard is some(sample) and sample.speed > @limits.calm and result != :resume {
+    result == (if sample.speed >= @limits.stop { :windy } else { :not_calm })
+      and @figures() == Figures { wind: sample.speed }
+  }
+
   claim never panics
 
   @clock = now.steady
@@ -144,9 +152,36 @@ pub fn Monitor.step(edit self, heard: Sample?, now: Instant) -> Verdict {
 
   match @phase {
     :no_samples => :no_samples
-    :windy => :windy
+    :windy(_) => :windy
+    :not_calm(_) => :not_calm
     :settling(_) => :settling
     :working => :resume
+  }
+}
+
+// The figures that go with the latest verdict.
+pub fn Monitor.figures(self) -> Figures? {
+  claim (result is none) == (@phase is :no_samples)
+  claim (result is some(figures) and figures.seconds_left is not none) == (@phase is :settling(_))
+  claim if @phase is :settling(_) | :working {
+    result is some(figures) and figures.wind == @counted[@counted.size - 1].sample.speed
+  }
+
+  // The time left credits no calm that either clock hasn't counted, and is under a second too long.
+  claim if result is some(figures) and figures.seconds_left is some(left) {
+    lasts(@counted, 10m - 1s * left) and not lasts(@counted, 10m - 1s * (left - 1))
+  }
+
+  claim never panics
+
+  match @phase {
+    :no_samples => none
+    :windy(wind) | :not_calm(wind) => Figures { wind }
+    :working => @latest.map(latest => Figures { wind: latest.sample.speed })
+    :settling(since) => @latest.map(latest => Figures {
+      wind: latest.sample.speed,
+      seconds_left: (calm_period - calm_between(since, latest)).round_up(1s).seconds(),
+    })
   }
 }
 
@@ -163,20 +198,16 @@ fn Monitor.take_in(edit self, sample: Sample, now: Instant) {
     @latest = reading
   }
 
-  is_too_strong = if @phase is :working {
-    sample.speed >= @limits.stop
-  } else {
-    sample.speed > @limits.calm
-  }
-
-  if is_too_strong {
-    @phase = :windy
+  if sample.speed >= @limits.stop {
+    @phase = :windy(sample.speed)
+  } else if sample.speed > @limits.calm and @phase is not :working {
+    @phase = :not_calm(sample.speed)
   } else if is_new {
     @counted =
-      proof_only(if @phase is :no_samples | :windy { [reading] } else { @counted + [reading] })
+      proof_only(if @phase is :settling(_) | :working { @counted + [reading] } else { [reading] })
     match @phase {
-      :no_samples | :windy => @phase = :settling(reading)
-      :settling(since) => if spans_calm_period(since, reading) { @phase = :working }
+      :no_samples | :windy(_) | :not_calm(_) => @phase = :settling(reading)
+      :settling(since) => if calm_between(since, reading) >= calm_period { @phase = :working }
       :working => {}
     }
   }
@@ -192,10 +223,9 @@ fn follows(sample: Sample, previous: Sample) -> Bool {
   previous.number.checked_add(1) == sample.number and sample.taken - previous.taken <= max_silence
 }
 
-// Both clocks have to agree, so that neither one can shorten the wait.
-fn spans_calm_period(first: Reading, last: Reading) -> Bool {
-  last.arrived.steady - first.arrived.steady >= calm_period
-    and last.sample.taken - first.sample.taken >= calm_period
+// Goes by the clock that gives less, so that neither one can shorten the wait.
+fn calm_between(first: Reading, last: Reading) -> Duration {
+  min(last.arrived.steady - first.arrived.steady, last.sample.taken - first.sample.taken)
 }
 
 // ## Terms for the claims
@@ -219,11 +249,13 @@ spec fn is_unbroken(readings: [Reading]) -> Bool {
   readings.size > 0 and every i in 1..readings.size { is_next(readings[i - 1], readings[i]) }
 }
 
-spec fn lasts_ten_minutes(readings: [Reading]) -> Bool {
+spec fn lasts_ten_minutes(readings: [Reading]) -> Bool { lasts(readings, 10m) }
+
+spec fn lasts(readings: [Reading], time: Duration) -> Bool {
   readings.first() is some(first)
     and readings.last() is some(last)
-    and last.arrived.steady - first.arrived.steady >= 10m
-    and last.sample.taken - first.sample.taken >= 10m
+    and last.arrived.steady - first.arrived.steady >= time
+    and last.sample.taken - first.sample.taken >= time
 }
 
 spec fn is_on_time(sample: Sample, previous: Reading?, now: Instant) -> Bool {

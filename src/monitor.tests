@@ -68,7 +68,7 @@ test "wind between the two speeds doesn't stop work" {
 
 test "wind between the two speeds starts the ten minutes again" {
   var rig = nearly_settled()
-  expect rig.blow(10.01) == :windy
+  expect rig.blow(10.01) == :not_calm
   expect rig.time_to_resume() == 10m
 }
 
@@ -159,4 +159,64 @@ test "after the site's clocks are set back, work resumes in ten minutes" {
     verdict = rig.monitor.step(Sample { ..sample, taken: now.date }, now)
     expect (verdict == :resume) == (seconds == 600)
   }
+}
+
+fn Rig.deliver_late(edit self, speed: Speed) -> Verdict {
+  @deliver(Sample { number: 1, taken: at(@elapsed - 1m).date, speed })
+}
+
+test "the time left runs from 10:00 to 0:01, and only a sample changes it" {
+  var rig = Rig {}
+  expect rig.monitor.figures() is none
+  for seconds_left in reverse 1..=600 {
+    expect rig.blow(4.2, after: 0s) == :settling
+    expect rig.monitor.figures() == Figures { wind: 4.2, seconds_left }
+    expect rig.wait(1s) == :settling
+    expect rig.monitor.figures() == Figures { wind: 4.2, seconds_left }
+  }
+
+  expect rig.blow(4.2, after: 0s) == :resume and rig.monitor.figures() == Figures { wind: 4.2 }
+  expect rig.wait(4s) == :no_samples and rig.monitor.figures() is none
+}
+
+test "each sample of a passing gust gives its own words and speed" {
+  var rig = working()
+  steps: List<(Speed, Verdict)> = [
+    (14.99, :resume),
+    (15, :windy),
+    (18.5, :windy),
+    (16, :windy),
+    (10.01, :not_calm),
+  ]
+  for (wind, verdict) in steps {
+    expect rig.blow(wind) == verdict and rig.monitor.figures() == Figures { wind }
+  }
+
+  expect rig.blow(10) == :settling
+  expect rig.monitor.figures() == Figures { wind: 10, seconds_left: 600 }
+}
+
+test "the time left goes by the clock that gives less calm, and is rounded up" {
+  var rig = Rig {}
+  for _ in 0..100 { _ = rig.blow(4.2) }
+  (arrived, taken) = each((101s, 100.5s), (100.5s, 101s))
+  rig.elapsed = arrived
+  expect rig.deliver(Sample { number: 101, taken: at(taken).date, speed: 5 }) == :settling
+  expect rig.monitor.figures() == Figures { wind: 5, seconds_left: 8 * 60 + 21 }
+}
+
+test "a late sample only gives the figures if it keeps work stopped" {
+  var rig = nearly_settled()
+  expect rig.deliver_late(3) == :settling
+  expect rig.monitor.figures() == Figures { wind: 0, seconds_left: 1 }
+  expect rig.deliver_late(20) == :windy and rig.monitor.figures() == Figures { wind: 20 }
+  expect rig.deliver_late(12) == :not_calm and rig.monitor.figures() == Figures { wind: 12 }
+  expect rig.deliver_late(3) == :not_calm and rig.monitor.figures() == Figures { wind: 12 }
+  expect rig.blow(4) == :settling
+    and rig.monitor.figures() == Figures { wind: 4, seconds_left: 600 }
+}
+
+test "a late sample below the stop speed changes no figure during work" {
+  var rig = working()
+  expect rig.deliver_late(14.99) == :resume and rig.monitor.figures() == Figures { wind: 10 }
 }

@@ -36,7 +36,14 @@ fn Site.blow(self, speed: Str, seconds: Int) {
   }
 }
 
-fn shows_resume(crew: HostProcess) -> Bool { crew.stdout().ends_with(" RESUME\n") }
+// The latest line, without its date.
+fn shown(crew: HostProcess) -> Text {
+  output = crew.stdout()
+  line = output.lines().last() else panic("a listener prints a line as it starts")
+  line.cut(' ').1 else panic("a line begins with a date")
+}
+
+fn shows_resume(crew: HostProcess) -> Bool { shown(crew).starts_with("RESUME") }
 
 fn Site.working_crews(self) -> Int { @crews.count(shows_resume) }
 
@@ -60,6 +67,28 @@ test "a gust stops every crew at once, until ten calm minutes have passed" {
     wait(20ms)
     expect site.working_crews() == 0
     site.settle()
+  })
+}
+
+test "crews see the wind and the time left" {
+  with_site(site => {
+    site.settle()
+    steps = [
+      ("14.99", "RESUME (wind 14.99)"),
+      ("15", "STOP: the wind is too strong (wind 15.00)"),
+      ("18.5", "STOP: the wind is too strong (wind 18.50)"),
+      ("10.01", "STOP: the wind is not calm yet (wind 10.01)"),
+      ("10", "STOP: waiting for ten calm minutes (wind 10.00, 10:00 left)"),
+      ("4.2", "STOP: waiting for ten calm minutes (wind 4.20, 9:58 left)"),
+    ]
+    for (speed, line) in steps {
+      site.mast.type_text("{speed}\n")
+      wait(2500ms)
+      expect site.crews.map(shown) == [line, line]
+    }
+
+    wait(1s)
+    expect site.crews.all(crew => shown(crew) == "STOP: wind samples are missing")
   })
 }
 

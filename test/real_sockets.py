@@ -8,6 +8,7 @@ PORT = int(os.environ["PORT"])
 BROADCAST = "127.255.255.255"  # It never leaves the loopback interface.
 SERVER, CREW, TAP = ("127.0.0.1", PORT), (BROADCAST, PORT + 1), ("127.0.0.1", PORT + 2)
 NO_SAMPLES, WINDY, SETTLING, RESUME = 1, 2, 3, 4
+FIGURES = {NO_SAMPLES: ">", WINDY: ">I", SETTLING: ">IH"}
 children = []
 
 
@@ -43,12 +44,12 @@ def await_verdict(tap, wanted, each_beacon=lambda: None):
     while time.monotonic() < deadline:
         datagram = tap.recv(100)
         magic, run, _, sent, verdict = struct.unpack(">4sQQqB", datagram[:29])
-        assert magic == b"WHB2" and datagram == signed(datagram[:29]) and sent <= micros()
+        assert magic == b"WHB2" and datagram == signed(datagram[:-32]) and sent <= micros()
         assert verdict != RESUME
-        if verdict == wanted:
+        if (verdict, *struct.unpack(FIGURES[verdict], datagram[29:-32])) == wanted:
             return run
         each_beacon()
-    raise AssertionError(f"no beacon had the verdict {wanted}")
+    raise AssertionError(f"no beacon had the verdict and figures {wanted}")
 
 
 @contextlib.contextmanager
@@ -101,33 +102,33 @@ def main():
 
     meter = start(os.environ["BIN"] + "/meter", "--to", text(SERVER))
     meter.stdin.write("4.2\n")
-    await_line(listener, "waiting for ten calm minutes")
-    await_verdict(tap, SETTLING)
+    await_line(listener, "waiting for ten calm minutes (wind 4.20, 10:00 left)")
+    await_verdict(tap, (SETTLING, 420, 600))
 
     out.sendto(signed(struct.pack(">4sQqI", b"WHS1", 2, micros(), 2**32 - 1)), SERVER)
-    await_line(listener, "too strong")
-    await_verdict(tap, WINDY)
+    await_line(listener, "too strong (wind 42949672.95)")
+    await_verdict(tap, (WINDY, 2**32 - 1))
 
     # The server goes on sending beacons through a flood, and notices that samples are missing,
     # though its warning about the flood can't be written.
     with flood(out, SERVER, sizes=(0, 1, 56, 61, 512, 513, 65_507)):
-        run = await_verdict(tap, NO_SAMPLES)
+        run = await_verdict(tap, (NO_SAMPLES,))
 
     # The gust is repeated, since the flood may have left no room for the first.
     def send_gust():
         out.sendto(signed(struct.pack(">4sQqI", b"WHS1", 3, micros(), 1500)), SERVER)
 
     # A shutdown sends a last stop, which is told apart from the others by its reason.
-    await_verdict(tap, WINDY, send_gust)
+    await_verdict(tap, (WINDY, 1500), send_gust)
     server.terminate()
     assert server.wait(10) == 0
-    await_verdict(tap, NO_SAMPLES)
+    await_verdict(tap, (NO_SAMPLES,))
 
-    # Plays a later run of the server, since a real one would take ten minutes to say resume.
+    # Plays a later run of an older server, since a real one would take ten minutes to say resume.
     def send_resume():
         out.sendto(signed(struct.pack(">4sQQqB", b"WHB1", run + 1, micros(), micros(), RESUME)), CREW)
 
-    await_line(listener, "RESUME", send_resume)
+    await_line(listener, "RESUME\n", send_resume)
 
     # Datagrams that are too large are dropped inside a receive, which still has to end on time.
     with flood(out, CREW, sizes=(513, 65_507)):
