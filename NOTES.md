@@ -41,3 +41,4 @@
 - A server that fails to start adds no line to the record. One that's killed or loses power adds no `ended`, and loses any line that it had yet to write.
 - While the disk is stalled, lines wait in memory, and are then written in order with their own dates. A server that's ending waits one second for them, after its last stop, and drops the rest.
 - A record that's moved or removed while the server runs is begun again, with its header, at the next event.
+- The record has to be a regular file. A pipe or a device counts as one that can't be opened.

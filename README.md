@@ -12,7 +12,7 @@ A UDP beacon that tells crews working at height to stop or resume work. One samp
 Build with `stet release`. This runs a whole site on one machine, with a steady wind of 4.2, until Ctrl-C:
 
     export WIND_KEY=$(od -An -N16 -tx1 /dev/urandom | tr -d ' ')
-    out/main --listen 127.0.0.1:9000 --to 127.255.255.255:9001 --stop 15 --calm 10 --state wind.run &
+    out/main --listen 127.0.0.1:9000 --to 127.255.255.255:9001 --stop 15 --calm 10 --state wind.run --record holds.csv &
     out/listener --listen 127.255.255.255:9001 &
     while sleep 1; do echo 4.2; done | out/meter --to 127.0.0.1:9000
 
@@ -42,6 +42,26 @@ On a real site:
 The time left is ten minutes less the calm that's been counted, by whichever of the server's and the anemometer's clocks gives less, rounded up to a second. Only a sample changes it.
 
 Other lines have no figures. Nor does a stop whose beacon is ordered before one already heard, or is dated over 2 seconds away. A change of figures alone waits for the next beacon and the next line.
+
+## The record
+With `--record FILE`, the server adds a line to that file as each event happens. A hold lasts from a start or a stop until the server says resume.
+
+    date,event,wind,seconds
+    2027-01-06T08:00:00.000Z,started,,
+    2027-01-06T08:10:01.000Z,resumed,4.20,601
+
+| Event | When | Wind | Seconds |
+|-|-|-|-|
+| `started` | The server starts | | |
+| `gust` | A gust ends work, even if it also reveals a gap | its speed | |
+| `gap` | Missing samples, a sleep or a jump in the date end work | | |
+| `resumed` | A hold ends | the hold's peak | the hold's length |
+| `ended` | The server shuts down, or its socket fails | the peak, if in a hold | the length, if in a hold |
+
+- The peak is the strongest sample that arrived during the hold, late or not, and is empty if none came. The length is rounded down, and leaves out jumps in the date and time asleep.
+- If the record can't be opened within 5 seconds, or is the state file, the server exits with 1 before any beacon.
+- Later, a line that can't be written is dropped, and that's logged at most once a minute. On a stalled disk, lines wait their turn. Crews are told on time either way.
+- A crash leaves no `ended`, and may lose or cut off the lines that were being written. The next run begins on a new line.
 
 ## Timing
 - The server says stop after **3 seconds** without a sample, or as soon as it sees that one was lost.

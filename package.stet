@@ -4,7 +4,7 @@ stet 55 sha384:26ddffcae810c9e652173bd82c143449b901fbec22662ef3d37be99e9c436ea6b
 limits src/main.stet
   may connect to each $--to
   may listen on $--listen, 0.0.0.0:0
-  may edit $--state
+  may edit $--state, $--record
 
 limits src/listener/main.stet
   may listen on $--listen

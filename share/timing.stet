@@ -14,6 +14,9 @@ pub data Instant { date: Moment, steady: MonotonicTime }
 
 pub fn now() -> Instant { Instant { date: Clock.now(), steady: Clock.monotonic() } }
 
+// A listener's lines and the record's are dated to the second.
+pub fn as_printed(date: Moment) -> Moment { date.round_down(1s) }
+
 pub fn is_fresh(dated: Moment, now: Instant) -> Bool { (now.date - dated).abs() <= max_offset }
 
 // Whether a message arrived too long ago to count. The date is checked too, because the steady

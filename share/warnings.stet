@@ -2,7 +2,7 @@
 
 const repeat_interval = 1m
 
-pub type Trouble = unsigned | not_a_sample | wrong_date | not_sent(destination: Text)
+pub type Trouble = unsigned | not_a_sample | wrong_date | not_sent(destination: Text) | not_recorded
 
 fn Trouble.words(self) -> LogLine {
   match self {
@@ -10,6 +10,7 @@ fn Trouble.words(self) -> LogLine {
     :not_a_sample => "ignoring messages that aren't samples"
     :wrong_date => "samples are late, or the anemometer's clock differs from this one"
     :not_sent(destination) => "couldn't send to {destination}"
+    :not_recorded => "dropping lines that can't be written to the record"
   }
 }
 

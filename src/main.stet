@@ -12,7 +12,9 @@ import /share/site_key
 import /share/timing
 import /share/warnings { Warnings }
 import ./announcer { Announcer }
+import ./holds { Entry, Tracker }
 import ./monitor { Limits, Monitor }
+import ./record { Backlog }
 import ./runs
 
 type Destinations = List<settings.Peer> where it.size > 0, "is needed"
@@ -24,6 +26,7 @@ data Options is cli.Cli {
   stop: Speed,          // one sample at or above this speed stops work
   calm: Speed,          // ten minutes at or below this speed resume it
   state: cli.File,      // a small file that the server keeps between runs
+  record: cli.File?,    // a comma-separated file that gains a line as each hold begins and ends
 } where calm < stop, "--calm has to be below --stop"
 
 // Only the announcer's beacons are sent, and a resume only while it's the monitor's latest verdict.
@@ -79,14 +82,14 @@ fn next_sample(edit receiver: Receiver, edit warnings: Warnings) -> Sample? {
   heard
 }
 
-// Listeners would notice the silence, but this tells them sooner.
-fn send_last_stop(edit announcer: Announcer, edit sender: Sender) {
-  if announcer.next(:no_samples, none, timing.now()) is some(news) {
-    sender.send(beacon.encode(news))
-  }
+// Listeners would notice the silence, but a last stop tells them sooner.
+fn sign_off(edit announcer: Announcer, edit sender: Sender, tracker: Tracker) {
+  now = timing.now()
+  if announcer.next(:no_samples, none, now) is some(news) { sender.send(beacon.encode(news)) }
+  Backlog.add(tracker.last_entry(now))
 }
 
-// One task does everything, so a resume can't go on being sent while the samples go unread.
+// One task both receives and sends, so a resume can't go on being sent while the samples go unread.
 fn serve(edit receiver: Receiver, edit sender: Sender, limits: Limits, run: u64) {
   // Nothing more is received until the last message has been decided on, and any beacon that's due
   // for that verdict has been sent.
@@ -110,10 +113,13 @@ fn serve(edit receiver: Receiver, edit sender: Sender, limits: Limits, run: u64)
     Sender.send(message: beacon.encode(news)) returned _
   }
 
+  started = timing.now()
+  Backlog.add(Entry { date: started.date, event: :started })
+  var tracker = Tracker.new(started)
   var monitor = Monitor.new(limits), announcer = Announcer.new(run), warnings = Warnings.new()
   while not tasks.is_canceled() {
     heard = next_sample(edit receiver, edit warnings) catch e {
-      send_last_stop(edit announcer, edit sender)
+      sign_off(edit announcer, edit sender, tracker)
       fail e
     }
 
@@ -122,21 +128,31 @@ fn serve(edit receiver: Receiver, edit sender: Sender, limits: Limits, run: u64)
     if announcer.next(verdict, monitor.figures(), now) is some(news) {
       sender.send(beacon.encode(news))
     }
+
+    if tracker.step(verdict, heard?.speed, now) is some(entry) { Backlog.add(entry) }
   }
 
-  send_last_stop(edit announcer, edit sender)
+  sign_off(edit announcer, edit sender, tracker)
 }
 
 // The exit code is 2 for a bad option, and 1 for any other failure.
 fn main() {
-  Options { listen, to, stop, calm, state } = cli.read<Options>("wind-server")
+  Options { listen, to, stop, calm, state, record: record_file } = cli.read<Options>("wind-server")
   key = site_key.from_env()
   var sender = Sender.open(to, key)
+
+  // The files are compared twice, since saving the state may create it, or break a link to it.
+  if record_file is some(file) { record.check_apart(file.path(), state.path()) }
   run = runs.begin(state.path())
+  if record_file is some(file) {
+    record.check_apart(file.path(), state.path())
+    record.check_opens(file.path())
+  }
+
   _serving = serving.begin()
   var receiver = Receiver.open(listen, key)
   Console.line("listening on {listen}")
   shutdown.until_signal(() => {
-    serve(edit receiver, edit sender, Limits { stop, calm }, run)
+    record.keep(record_file, () => serve(edit receiver, edit sender, Limits { stop, calm }, run))
   })
 }

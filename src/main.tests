@@ -2,7 +2,7 @@
 import sockets
 import server/scenarios {
   checkpoint, kill, move_clock, power_loss, read_file, remove_file, run_command, send_sigterm,
-  start, start_command, udp_connect_to, udp_listen_at, wait, write_bytes,
+  start, start_command, udp_connect_to, udp_listen_at, wait, write_bytes, write_file,
 }
 import /share/beacon { Beacon, Verdict }
 import /share/endings { each_ending }
@@ -353,5 +353,141 @@ test "bad options are refused" {
     )
     outcome = run_command("--listen 127.0.0.1:8090 --state run {arguments}")
     expect outcome.exit_code == 2 and outcome.stderr.contains(complaint)
+  })
+}
+
+// ## The record
+
+const header = "date,event,wind,seconds"
+
+fn record_lines() -> List<Text> {
+  text = read_file("holds.csv") else panic("there's no record")
+  expect text.ends_with("\n")
+  text.lines().map(line => copy line)
+}
+
+// The lines below the header, without their dates.
+fn recorded() -> List<Text> {
+  lines = record_lines()
+  expect lines[0] == header
+  lines[1..].map(line => copy (line.cut(',').1 else panic("a line begins with a date")))
+}
+
+fn recorded_events() -> List<Text> { recorded().map(line => copy line.cut(',').0) }
+
+// Waits until this long after 09:00 on the day that a scene begins.
+fn wait_until(elapsed: Duration) {
+  wait(Moment.from_seconds(1_803_891_600) + elapsed - Moment.from_ms(checkpoint().at))
+}
+
+// Sends a sample in each of those seconds.
+fn Meter.blow(edit self, speed: Speed, from: Int, to: Int) {
+  for second in from..=to {
+    wait_until(1s * second + 300ms)
+    @send(speed)
+  }
+}
+
+test "the record has a line for each start, gust, gap, resume and end" {
+  with_server("--record holds.csv", () => {
+    var meter = Meter {}
+    meter.blow(4.2, 1, 601)
+    meter.blow(14.99, 602, 602)
+    meter.blow(15, 603, 603)
+    meter.blow(18.5, 604, 604)
+    meter.blow(10.01, 605, 605)
+    expect recorded_events() == ["started", "resumed", "gust"]
+    meter.blow(10, 606, 1206)
+    meter.number += 1
+    meter.blow(5, 1208, 1267)
+    wait_until(1267.8s)
+    send_sigterm()
+    expect record_lines() == [
+      header,
+      "2027-03-01T09:00:00.000Z,started,,",
+      "2027-03-01T09:10:01.000Z,resumed,4.20,601",
+      "2027-03-01T09:10:03.000Z,gust,15.00,",
+      "2027-03-01T09:20:06.000Z,resumed,18.50,603",
+      "2027-03-01T09:20:08.000Z,gap,,",
+      "2027-03-01T09:21:07.000Z,ended,5.00,59",
+    ]
+  })
+}
+
+test "the last stop of a server that ends during work isn't a hold" {
+  with_server("--record holds.csv", () => {
+    var meter = Meter {}
+    meter.settle()
+    since = checkpoint()
+    exit_code = each(0, 1)
+    if exit_code == 0 { send_sigterm() } else { Udp.receive.answer_next(:closed) }
+    wait(500ms)
+    expect since.exit_codes() == [exit_code]
+    expect recorded_events() == ["started", "resumed", "ended"] and recorded()[2] == "ended,,"
+  })
+}
+
+test "every signal that asks a program to end is recorded" {
+  (signal, exit_code) = each_ending()
+  scenarios.run(main, autostart: false, () => {
+    server = start_command("{key_setting} {good_arguments} --record holds.csv")
+    wait(2500ms)
+    server.signal(signal)
+    expect server.wait_for_exit(500ms) == exit_code and recorded() == ["started,,", "ended,,2"]
+  })
+}
+
+test "a restart keeps every whole line, and joins none to one that was cut off" {
+  whole: List<Text> = [header, "2027-01-06T08:00:00.000Z,started,,"]
+  cut_off = "2027-01-06T08:20:00.000Z,gu"
+  with_server("--record holds.csv", () => {
+    kill()
+    write_file("holds.csv", "{whole.join("\n")}\n{cut_off}")
+    start([])
+    wait(1s)
+    expect record_lines()[..2] == whole and recorded() == ["started,,", "gu", "started,,"]
+  })
+}
+
+test "a record that's emptied or removed gets its header again" {
+  with_server("--record holds.csv", () => {
+    wait(1500ms)
+    if each(true, false) { write_file("holds.csv", "") } else { remove_file("holds.csv") }
+    send_sigterm()
+    expect recorded() == ["ended,,1"]
+  })
+}
+
+test "a record that can't be opened, or is the state file, keeps just that run from starting" {
+  scenarios.run(
+    main,
+    autostart: false,
+    settings: [key_setting],
+    files: [("folder/file", "")],
+    () => {
+      udp_listen_at("crew", 9001)
+      if each(true, false) { write_file("run", "7\n") }
+      (file, complaint) = each(
+        ("folder", "folder"),
+        ("nowhere/holds.csv", "nowhere"),
+        ("run", "different files"),
+        ("./run", "different files"),
+      )
+      outcome = run_command("{good_arguments} --record {file}")
+      expect outcome.exit_code == 1 and outcome.stderr.contains(complaint)
+      expect waiting_beacons().is_empty()
+
+      _ = start_command("{good_arguments} --record holds.csv")
+      _ = more_beacons()
+      expect recorded() == ["started,,"]
+    },
+  )
+}
+
+test "a server that can't listen records no hold" {
+  with_server("--record holds.csv", () => {
+    wait(1s)
+    expect run_command("{good_arguments} --record holds.csv").exit_code == 1
+    expect recorded() == ["started,,"]
   })
 }

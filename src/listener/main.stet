@@ -44,7 +44,7 @@ fn describe(figures: Figures?) -> LogLine {
 }
 
 fn show(words: Literal, figures: Figures? = none) {
-  Console.line("{Moment.from_seconds(Clock.now().seconds())} {words}{describe(figures)}")
+  Console.line("{timing.as_printed(Clock.now())} {words}{describe(figures)}")
 }
 
 fn follow(edit receiver: Receiver) {
