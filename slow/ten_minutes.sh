@@ -7,7 +7,7 @@ crew=127.255.255.255:$((PORT + 1))
 
 "$BIN/listener" --listen "$crew" > shown &
 listener=$!
-"$PROGRAM" --listen "127.0.0.1:$PORT" --to "$crew" --stop 15 --calm 10 --state run &
+"$PROGRAM" --listen "127.0.0.1:$PORT" --to "$crew" --stop 15 --calm 10 --state run --record holds.csv &
 server=$!
 trap 'kill $listener $server' EXIT
 sleep 1
@@ -24,5 +24,7 @@ blow() {
 } | "$BIN/meter" --to "127.0.0.1:$PORT"
 
 test "$(grep -c RESUME early)" = 0
-tail -n 1 working | grep RESUME
-tail -n 1 stopped | grep "too strong"
+tail -n 1 working | grep "RESUME (wind 14.00)"
+tail -n 1 stopped | grep "too strong (wind 15.00)"
+tail -n 1 early | grep "(wind 8.00, 0:0. left)"
+test "$(cut -d , -f 2,3 holds.csv | tr '\n' ' ')" = "event,wind started, resumed,8.00 gust,15.00 "

@@ -1,8 +1,9 @@
 // These tests run the real server on a simulated network and clock.
 import sockets
 import server/scenarios {
-  checkpoint, kill, move_clock, power_loss, read_file, remove_file, run_command, send_sigterm,
-  start, start_command, udp_connect_to, udp_listen_at, wait, write_bytes, write_file,
+  DiskFault, checkpoint, kill, move_clock, power_loss, read_file, remove_file, run_command,
+  send_sigterm, set_disk_fault, start, start_command, udp_connect_to, udp_listen_at, wait,
+  write_bytes, write_file,
 }
 import /share/beacon { Beacon, Verdict }
 import /share/endings { each_ending }
@@ -489,5 +490,87 @@ test "a server that can't listen records no hold" {
     wait(1s)
     expect run_command("{good_arguments} --record holds.csv").exit_code == 1
     expect recorded() == ["started,,"]
+  })
+}
+
+test "a disk that's stalled, slow, full or broken delays no resume and no stop" {
+  with_server("--record holds.csv", () => {
+    var meter = Meter {}
+    meter.blow(4.2, 1, 600)
+    since = checkpoint()
+    fault = each<DiskFault>(:stalled("holds.csv"), :slow(1m), :full, :error)
+    set_disk_fault(fault)
+    meter.blow(4.2, 601, 601)
+    expect verdict() == :resume
+    meter.blow(4.2, 602, 620)
+    beacons = waiting_beacons()
+    expect beacons.size >= 32 and beacons.all(news => news.verdict == :resume)
+    meter.send(15)
+    expect next_beacon(1ms)?.verdict == :windy
+
+    wait(40s)
+    set_disk_fault(:ok)
+    wait(2m)
+    send_sigterm()
+    complaints = since.log_lines().count(line => line.contains("can't be written to the record"))
+    if fault is :full | :error {
+      expect complaints == 1 and recorded_events() == ["started", "ended"]
+    } else {
+      expect complaints == 0 and recorded_events() == ["started", "resumed", "gust", "ended"]
+      expect record_lines()[2] == "2027-03-01T09:10:01.000Z,resumed,4.20,601"
+    }
+  })
+}
+
+test "a stalled disk neither holds back the last stop nor keeps the server from ending" {
+  with_server("--record holds.csv", () => {
+    wait(1s)
+    set_disk_fault(:stalled("holds.csv"))
+    var meter = Meter {}
+    meter.settle()
+    since = checkpoint()
+    exit_code = each(0, 1)
+    if exit_code == 0 { send_sigterm() } else { Udp.receive.answer_next(:closed) }
+    wait(1200ms)
+    last = waiting_beacons().last() else panic("no beacon came")
+    expect last.verdict == :no_samples and last.sent.ms() - since.at <= 110
+    expect since.exit_codes() == [exit_code] and since.was_logged("can't be written to the record")
+    set_disk_fault(:ok)
+  })
+}
+
+test "a record on a disk that's already stalled can't be opened" {
+  scenarios.run(main, autostart: false, settings: [key_setting], () => {
+    udp_listen_at("crew", 9001)
+    write_file("holds.csv", "")
+    set_disk_fault(:stalled("holds.csv"))
+    server = start_command("{good_arguments} --record holds.csv")
+    expect server.wait_for_exit(6s) == 1 and server.stderr().contains("took too long to open")
+    expect waiting_beacons().is_empty()
+  })
+}
+
+test "whatever fails, the record keeps its lines, joins none, and ends no run twice" {
+  with_server("--record holds.csv", () => {
+    wait(1s)
+    before = record_lines()
+    since = checkpoint()
+    simulate(() => {
+      start([])
+      wait(1s)
+    })
+
+    wait(2s)
+    power_loss()
+    _ = since.exit_codes()  // A fault may have kept the server from starting.
+    start([])
+    wait(1s)
+    lines = record_lines()
+    expect lines[..2] == before and lines[lines.size - 1].ends_with("Z,started,,")
+    for i in 2..lines.size {
+      // A crash may cut a line off, and a power cut leave it as zeros, but none is joined to it.
+      expect lines[i].bytes[0] is '2' | 0 and not lines[i][1..].contains("2027")
+      expect not (lines[i - 1].contains("ended") and lines[i].contains("ended"))
+    }
   })
 }

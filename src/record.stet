@@ -87,11 +87,24 @@ fn write_backlog(file: cli.File?) {
   while changed.wait_until(forever, () => Backlog.is_closed() or not Backlog.is_empty()) {
     entry = Backlog.next() else return
     if file is some(known) {
-      cores.without_blocking(() => io.append_lines(known.path(), line(entry), header)) catch _ {
+      cores.without_blocking(() => write(known.path(), entry)) catch _ {
         warnings.report(:not_recorded)
       }
     }
   }
+}
+
+fn write(file: Path, entry: Entry) {
+  if entry.event == :started { secure_last_line(file) }
+  io.append_lines(file, line(entry), header)
+}
+
+// A crash may have left the last line cut off, or not yet on the disk. Its newline has to get there
+// first, or a power cut could lose that and keep the next line, which would join the two.
+fn secure_last_line(file: Path) {
+  var log = io.open_appender(file)
+  if log.size > 0 and log.file.read_exact(log.size - 1, 1) is not some(['\n']) { log.add("\n") }
+  log.sync()
 }
 
 fn line(entry: Entry) -> Text {

@@ -1,7 +1,7 @@
 #!/usr/bin/env python3
 """Runs the built programs on real sockets, for what a simulation can't show: a real broadcast,
 floods, a log that nobody reads, and that the README's formats are enough to talk to them."""
-import contextlib, hmac, os, socket, struct, subprocess, threading, time
+import contextlib, fcntl, hmac, os, re, socket, struct, subprocess, threading, time
 
 KEY = b"the-key-of-the-test-site"
 PORT = int(os.environ["PORT"])
@@ -96,7 +96,7 @@ def main():
     assert "STOP: no beacons" in listener.stdout.readline()
     server = start(os.environ["PROGRAM"], "--listen", text(SERVER), "--to", text(CREW),
                    "--to", text(TAP), "--stop", "15", "--calm", "10", "--state", "run",
-                   log=full_pipe())
+                   "--record", "holds.csv", log=full_pipe())
     assert "listening" in server.stdout.readline()
     await_line(listener, "samples are missing")
 
@@ -120,9 +120,22 @@ def main():
 
     # A shutdown sends a last stop, which is told apart from the others by its reason.
     await_verdict(tap, (WINDY, 1500), send_gust)
-    server.terminate()
+    with open("holds.csv") as record:
+        fcntl.flock(record, fcntl.LOCK_EX)  # This holds up the last line, but not the last stop.
+        server.terminate()
+        await_verdict(tap, (NO_SAMPLES,))
     assert server.wait(10) == 0
-    await_verdict(tap, (NO_SAMPLES,))
+    with open("holds.csv") as record:
+        assert re.fullmatch(r"date,event,wind,seconds\n\S+\.000Z,started,,\n"
+                            r"\S+\.000Z,ended,42949672\.95,\d+\n", record.read())
+
+    # A link to the state file is no record.
+    for name, link in ("hard", os.link), ("symbolic", os.symlink):
+        link("run", name)
+        refused = start(os.environ["PROGRAM"], "--listen", text(SERVER), "--to", text(TAP),
+                        "--stop", "15", "--calm", "10", "--state", "run", "--record", name,
+                        log=subprocess.PIPE)
+        assert refused.wait(10) == 1 and "different files" in refused.stderr.read()
 
     # Plays a later run of an older server, since a real one would take ten minutes to say resume.
     def send_resume():
