@@ -99,11 +99,22 @@ Proved of the listener's decision (src/listener/follower.stet), for any beacons 
 - A resume that's repeated, overtaken or dated over 2 seconds away neither leads to work nor keeps it going.
 - Once those 5 seconds are up, it shows the next resume that's fresh and newer than all it has heard. Only a stop beacon, a silence or such a jump in the date ends that resume, or starts the 5 seconds again.
 
+Proved of the figures:
+- The time left credits no more calm than has been counted by both clocks, and is under a second too long. Neither waiting for the next sample nor a late or repeated calm one changes a figure.
+- A sample that stops work or keeps it stopped gives the words and the speed. While work goes on or calm is counted, the wind is that of the last sample that counted.
+- A listener gives a stop its beacon's figures just if that's dated within 2 seconds, and ordered before none that it has heard. A resume has its beacon's, and an ignored one changes none.
+- Figures never hurry a beacon.
+
+Proved of the record's entries (src/holds.stet), for any verdicts:
+- There's one when work stops, one when it resumes, and none in between.
+- A hold's peak is the strongest of its samples, including those that began and ended it. Its length is by the steady clock, rounded down.
+- The server's loop works them out from every verdict that it announces, and queues each before it receives anything more. That loop never touches a file.
+
 Proved of the code around those decisions:
 - Both loops decide on each message that they receive before they take the next, and neither replaces its decision's memory with a new one. The server decides by the speeds in its options.
 - The server only sends a resume if that's its latest decision. A changed verdict always gives a beacon, with a higher number, which goes to the sender before anything more is received.
 - However the server's loop ends, its last verdict is a stop, and any beacon for it goes to the sender.
-- The listener's loop only shows a resume if that's its latest decision, and its other lines say stop. Whenever it waits for a beacon, the last line that it gave to be printed is its latest decision.
+- The listener's loop only shows a resume if that's its latest decision, and its other lines say stop. Whenever it waits for a beacon, the last line that it gave to be printed has the words of its latest decision.
 - Receiving only fails if the socket is closed or broken, and not if it's refused. It returns nothing that the signature check hasn't passed.
 - Both messages read back as they were written. No message can crash a decoder or a decision.
 - The number that's worked out from a state file's contents is above the one in them.
@@ -112,11 +123,14 @@ Checked at run time: that the steady clock never goes back, on every decision, a
 
 Only tested:
 - Reading the clocks, and printing a line.
+- That the loops leave out no figures, how those are printed, and that they don't hurry a line.
+- That `started` and `ended` are queued, and that each entry reaches the record once and in order, on a line of its own.
+- That the task which writes the record holds up no beacon, on a disk that's full, broken or stalled.
 - That every destination is sent the signed beacon even while others stall, and that neither a send nor a receive waits much over a tenth of a second.
 - That a signal ends each loop, that it doesn't cancel the server's last stop, and that the listener prints one.
 - That the server saves and uses that number, so that runs rise through crashes and power cuts.
 - The signature check itself, that a message which passes it is handed on, and the meter.
 
-The rules take the time as an argument, and the programs run unchanged on a simulated clock and network. test/real_sockets.py tries the built programs with a real broadcast, floods and a log that nobody reads, and slow/ten_minutes.sh waits out the real ten minutes. Stalled and refused sockets are only simulated, and a sleep is only tried as a jump in the date.
+The rules take the time as an argument, and the programs run unchanged on a simulated clock and network. test/real_sockets.py tries the built programs with a real broadcast, floods and a log that nobody reads, and slow/ten_minutes.sh waits out the real ten minutes. Stalled and refused sockets and failing disks are only simulated, and a sleep is only tried as a jump in the date.
 
-Two things rest on assumptions. A listener can't order a resume against a stop that it never heard, so there it relies on the dates: it can show resume for up to 5 seconds after that stop, plus however far its clock is behind the server's. And the signatures use a library that no cryptographer has reviewed.
+Three things rest on assumptions. A log that goes to a file on a stalled disk can still hold up the server, so send it to a pipe. A listener can't order a resume against a stop that it never heard, so there it relies on the dates: it can show resume for up to 5 seconds after that stop, plus however far its clock is behind the server's. And the signatures use a library that no cryptographer has reviewed.

@@ -113,6 +113,23 @@ fn serve(edit receiver: Receiver, edit sender: Sender, limits: Limits, run: u64)
     Sender.send(message: beacon.encode(news)) returned _
   }
 
+  // The tracker is given each verdict that was announced, with its sample, and each of its entries
+  // goes to the backlog before anything more is received. This task never touches the disk.
+  claim before Tracker.new(_) { Monitor.step never called }
+  claim before Tracker.step(_, verdict, speed, now) {
+    (last Announcer.next(_, said, _, when) returned _ and said == verdict and when == now)
+      and (last Monitor.step(_, heard, _) returned _ and speed == heard?.speed)
+  }
+
+  claim before Receiver.receive(_) {
+    Tracker.step.calls.size == Monitor.step.calls.size
+      and (if last Tracker.step returned some(entry) {
+        last Backlog.add(added) returned _ and added == entry
+      })
+  }
+
+  claim never uses files
+
   started = timing.now()
   Backlog.add(Entry { date: started.date, event: :started })
   var tracker = Tracker.new(started)

@@ -133,7 +133,10 @@ pub fn Monitor.step(edit self, heard: Sample?, now: Instant) -> Verdict {
         or (heard is some(sample)
           and not is_news(sample, latest, now)
           and is_harmless(sample.speed, old @phase, @limits)) {
-      @phase == old @phase and @latest == latest and @counted == old @counted
+      @phase == old @phase
+        and @latest == latest
+        and @counted == old @counted
+        and @figures() == (old self).figures()
     }
   }
 
