@@ -100,7 +100,7 @@ Proved of the listener's decision (src/listener/follower.stet), for any beacons 
 - Once those 5 seconds are up, it shows the next resume that's fresh and newer than all it has heard. Only a stop beacon, a silence or such a jump in the date ends that resume, or starts the 5 seconds again.
 
 Proved of the figures:
-- The time left credits no more calm than has been counted by both clocks, and is under a second too long. Neither waiting for the next sample nor a late or repeated calm one changes a figure.
+- The time left credits no more calm than has been counted by both clocks, and is under a second too long. Short of a gap, neither the wait for the next sample nor a late or repeated calm one changes a figure.
 - A sample that stops work or keeps it stopped gives the words and the speed. While work goes on or calm is counted, the wind is that of the last sample that counted.
 - A listener gives a stop its beacon's figures just if that's dated within 2 seconds, and ordered before none that it has heard. A resume has its beacon's, and an ignored one changes none.
 - Figures never hurry a beacon.
