@@ -52,7 +52,12 @@ pub fn check_apart(file: Path, state: Path) {
 
 // Creates the record if it's missing, and fails if it can't be opened.
 pub fn check_opens(file: Path) {
-  at_startup(file, () => { _ = io.open_appender(file) })
+  at_startup(file, () => {
+    // Another program's lock only makes the lines wait, and mustn't keep the server from starting.
+    _ = io.open_appender(file, wait: 0s) catch e {
+      if e.reason is not :busy { fail e }
+    }
+  })
 }
 
 fn at_startup<R: Owned>(file: Path, work: concurrent fn() -> R fails io.Error) -> R {

@@ -94,11 +94,14 @@ def main():
 
     listener = start(os.environ["BIN"] + "/listener", "--listen", text(CREW))
     assert "STOP: no beacons" in listener.stdout.readline()
+    locked_record = open("holds.csv", "w")
+    fcntl.flock(locked_record, fcntl.LOCK_EX)  # This holds up the first line, but no beacon.
     server = start(os.environ["PROGRAM"], "--listen", text(SERVER), "--to", text(CREW),
                    "--to", text(TAP), "--stop", "15", "--calm", "10", "--state", "run",
                    "--record", "holds.csv", log=full_pipe())
     assert "listening" in server.stdout.readline()
     await_line(listener, "samples are missing")
+    locked_record.close()
 
     meter = start(os.environ["BIN"] + "/meter", "--to", text(SERVER))
     meter.stdin.write("4.2\n")
