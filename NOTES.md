@@ -1,8 +1,7 @@
 # Notes
 
 ## Open questions about the spec
-- **What if the record's disk is already stalled when the server starts?** No beacon may go out until the record is known to open, yet the record may delay nothing. Here a record that hasn't opened in five seconds is one that can't be opened, so the server exits with 1, and crews see stop.
-- **Does time asleep count toward a hold's length?** Here it doesn't, since the server's clocks can't tell a sleep from a jump in the date. So the record understates a hold that the server slept through.
+- **May `--thin` skip a speed that's stronger than the last sample?** The ticket skips every speed within a second of the last sample. But that one may be the gust, or the break in the calm, and rules 1 and 2 outrank the ticket. The meter doesn't know the server's two speeds, so here it sends any stronger speed at once. A steady or falling wind costs one sample a second, and one that rises or flickers costs more. To skip harmless rises too, the meter would have to be told both speeds.
 
 ## Rules that must always hold
 1. One gust at or above the stop speed stops work at once.
@@ -14,6 +13,9 @@
 7. The time left never credits calm that the server hasn't counted.
 8. While the disk works, the record has every hold that the server announced, once, in order, and no others.
 9. Neither the figures nor the record, even on a full or stalled disk, ever delays or changes a stop or a resume.
+10. With `--thin`, a steady wind costs at most one sample a second, however fast it's printed.
+11. The server never takes a skipped speed for a lost sample.
+12. Without `--thin`, the meter sends every speed.
 
 ## Other rules that a user would notice
 - One lost sample is a gap, since it may have been the gust.
@@ -34,6 +36,11 @@
 - SIGTERM and SIGINT shut either down with exit code 0. After SIGHUP, SIGQUIT or SIGXCPU it shuts down in the same way, and then ends by that signal.
 - A server doesn't start if it can't read or save its state file. If the file is missing, it numbers its run from the date.
 - The meter rounds speeds up to two places, and sends one that's too large for a sample as the largest. A line that isn't a speed is logged, and counts as a lost sample.
+- With `--thin`, the meter skips a speed that's read less than a second after the last sample sent, unless it's stronger than that sample once both are rounded. Every sample begins a new second, and jumps in the date don't alter it.
+- A skipped speed uses up no sample number, isn't logged, and is never sent later. A line number in the log counts every line of the input.
+- With `--thin`, a line that isn't a speed still counts as a lost sample, even within the second. It neither begins nor ends that second, so the server sees the gap with the next sample that's due.
+- With `--thin`, a sample that's lost, or whose send fails, still begins a second. So if it was a gust, work only stops with the next sample, which reveals the gap.
+- The 3 seconds of silence run from the last sample, and not from a speed that was skipped after it.
 - Datagrams with the wrong key, samples with a wrong date and failed sends are each logged at most once a minute.
 - A change between "too strong" and "not calm yet" is a change of verdict, so it's sent and shown at once.
 - A second copy of the newest stop beacon keeps its figures while its date is within two seconds, since it isn't ordered before one already heard.
@@ -42,3 +49,5 @@
 - While the disk is stalled, lines wait in memory, and are then written in order with their own dates. A server that's ending waits one second for them, after its last stop, and drops the rest.
 - A record that's moved or removed while the server runs is begun again, with its header, at the next event.
 - The record has to be a regular file. A pipe or a device counts as one that can't be opened.
+- A record that hasn't opened in five seconds, as on a disk that's already stalled, is one that can't be opened. The server exits with 1, and crews see stop.
+- Time asleep doesn't count toward a hold's length, since the server can't tell it from a jump in the date.
