@@ -1,4 +1,6 @@
-import server/scenarios { checkpoint, run_command, start_command, udp_listen_at, wait, write_bytes }
+import server/scenarios {
+  checkpoint, move_clock, run_command, start_command, udp_listen_at, wait, write_bytes,
+}
 import /share/test_keys { key_setting, opened }
 
 test "speeds are rounded up" {
@@ -46,5 +48,121 @@ test "a sample is dated when its line arrives" with scenarios {
     meter.type_text("4.5\n")
     heard = sample.decode(opened(write_bytes("server", [], 1s).bytes())) else panic("not a sample")
     expect 0s <= heard.taken - typed <= 10ms
+  })
+}
+
+// ## Thinning
+
+// What the anemometer prints, and how long after its first line.
+type Line = (Duration, Text)
+
+fn repeated(text: Str, period: Duration, count: Size) -> List<Line> {
+  List.filled_by(count, i => (period * i, copy text))
+}
+
+// A scene keeps time in whole milliseconds.
+fn date() -> Moment { Moment.from_ms(checkpoint().at) }
+
+// Takes the samples that have reached the server, and expects two copies of each.
+fn received_samples(began: Moment) -> List<Text> {
+  var samples = List<Text>()
+  loop {
+    datagram = write_bytes("server", [], 2s).bytes()
+    if datagram.is_empty() { return samples }
+    expect write_bytes("server", [], 1s).bytes() == datagram
+    Sample { number, taken, speed } = sample.decode(opened(datagram)) else panic("not a sample")
+    samples.push("{number}: {speed} at {(taken.round_down(1ms) - began).float_seconds()}")
+  }
+}
+
+// Gives a meter each line at its time and then ends its input. It has to send just these samples,
+// log nothing but `log`, and exit with 0.
+fn expect_samples(lines: [Line], samples: [Text], log: Str = "", option: Str = "--thin") {
+  scenarios.run(main, autostart: false, () => {
+    udp_listen_at("server", 9000)
+    meter = start_command("{key_setting} --to 127.0.0.1:9000 {option}")
+    wait(1s)
+    began = date()
+    for (time, text) in lines {
+      wait(began + time - date())
+      meter.type_text("{text}\n")
+    }
+
+    meter.close_input()
+    expect meter.wait_for_exit(1s) == 0
+    expect meter.stderr() == log
+    expect received_samples(began) == samples
+  })
+}
+
+test "--thin sends a steady wind once a second, and nothing more when the input ends"
+    with scenarios {
+  expect_samples(repeated("4.2", 100ms, 30), ["1: 4.20 at 0", "2: 4.20 at 1", "3: 4.20 at 2"])
+}
+
+test "without --thin, every speed is sent" with scenarios {
+  samples = List.filled_by(30, i => "{i + 1}: 4.20 at {F64(i) / 10.0}")
+  expect_samples(repeated("4.2", 100ms, 30), samples, option: "")
+}
+
+test "--thin skips a falling wind, and rounds up what it sends" with scenarios {
+  expect_samples(
+    [(0s, "8"), (250ms, "7.5"), (500ms, "7"), (750ms, "6.5"), (1s, "6.001")],
+    ["1: 8.00 at 0", "2: 6.01 at 1"],
+  )
+}
+
+test "the second runs from the last sample sent" with scenarios {
+  expect_samples(
+    [(0s, "5"), (999ms, "5"), (1.5s, "5"), (2.25s, "5"), (2.5s, "5")],
+    ["1: 5.00 at 0", "2: 5.00 at 1.5", "3: 5.00 at 2.5"],
+  )
+}
+
+test "the log counts the skipped lines, and the samples' numbers don't" with scenarios {
+  expect_samples(
+    repeated("4", 250ms, 4) + [(1.25s, "ERR"), (1.5s, "4")],
+    ["1: 4.00 at 0", "3: 4.00 at 1.5"],
+    log: "line 5 isn't a speed\n",
+  )
+}
+
+test "an unreadable line within the second still leaves a gap" with scenarios {
+  expect_samples(
+    [(0s, "4"), (250ms, "ERR"), (500ms, "4"), (1s, "4")],
+    ["1: 4.00 at 0", "3: 4.00 at 1"],
+    log: "line 2 isn't a speed\n",
+  )
+}
+
+test "a stronger speed is sent at once, and begins a new second" with scenarios {
+  expect_samples(
+    [(0s, "4"), (100ms, "16"), (100ms, "18"), (200ms, "4"), (300ms, "17"), (1s, "4"), (1.1s, "4")],
+    ["1: 4.00 at 0", "2: 16.00 at 0.1", "3: 18.00 at 0.1", "4: 4.00 at 1.1"],
+  )
+}
+
+test "a speed is only stronger if its sample would be" with scenarios {
+  expect_samples(
+    [(0s, "9.991"), (100ms, "10"), (200ms, "10.001")],
+    ["1: 10.00 at 0", "2: 10.01 at 0.2"],
+  )
+}
+
+test "a jump in the date doesn't alter the second" with scenarios {
+  (jump, second_sample) = each((-1h, "2: 4.20 at -3599"), (1h, "2: 4.20 at 3601"))
+  scenarios.run(main, autostart: false, () => {
+    udp_listen_at("server", 9000)
+    meter = start_command("{key_setting} --to 127.0.0.1:9000 --thin")
+    wait(1s)
+    began = date()
+    for quarter in 0..8 {
+      meter.type_text("4.2\n")
+      wait(100ms)
+      if quarter == 2 { move_clock(jump) }
+      wait(150ms)
+    }
+
+    expect received_samples(began) == ["1: 4.20 at 0", second_sample]
   })
 }
