@@ -1,6 +1,6 @@
 // These tests run all three programs together, each on its own simulated machine.
 import tasks
-import server/scenarios { HostProcess, heal_network, host, main_host, partition, wait }
+import server/scenarios { HostProcess, heal_network, host, main_host, partition, read_file, wait }
 import /share/test_keys { key_setting }
 import ./listener/main as listener
 import ./main as server
@@ -18,13 +18,17 @@ fn start_listener(machine: Str) -> HostProcess {
   host(machine).start_command("{key_setting} --listen :9001", program: "listener")
 }
 
-fn with_site(scene: fn(Site)) {
+fn with_site(server_options: Str = "", meter_options: Str = "", scene: fn(Site)) {
   scenarios.run(server.main, autostart: false, other_programs: run_program, () => {
     crews = [start_listener("crane"), start_listener("roof")]
     to = "--to {host("crane").address()}:9001 --to {host("roof").address()}:9001"
-    main_host().start_service("{key_setting} --listen :8090 {to} --stop 15 --calm 10 --state run")
-    mast = host("mast")
-      .start_command("{key_setting} --to {main_host().address()}:8090", program: "meter")
+    main_host().start_service(
+      "{key_setting} --listen :8090 {to} --stop 15 --calm 10 --state run {server_options}"
+    )
+    mast = host("mast").start_command(
+      "{key_setting} --to {main_host().address()}:8090 {meter_options}",
+      program: "meter",
+    )
     scene(Site { mast, crews })
   })
 }
@@ -33,6 +37,14 @@ fn Site.blow(self, speed: Str, seconds: Int) {
   for _ in 0..seconds {
     @mast.type_text("{speed}\n")
     wait(1s)
+  }
+}
+
+// Like `blow`, with an anemometer that prints four times a second.
+fn Site.blow_fast(self, speed: Str, seconds: Int) {
+  for _ in 0..seconds * 4 {
+    @mast.type_text("{speed}\n")
+    wait(250ms)
   }
 }
 
@@ -162,5 +174,45 @@ test "whatever fails as a gust blows, every crew stops and stays stopped" {
     resumes = site.resumes_shown()
     site.blow("8", seconds: 30)
     expect site.resumes_shown() == resumes
+  })
+}
+
+test "with --thin, a fast anemometer leaves no gap, and work resumes at 600 seconds" {
+  with_site(server_options: "--record holds.csv", meter_options: "--thin", site => {
+    wait(1s)  // The meter has to be running, or it would read the first line late.
+    site.blow_fast("4.2", seconds: 600)
+    expect read_file("holds.csv")?.contains("resumed") == false
+    site.mast.type_text("4.2\n")
+    wait(250ms)
+    expect read_file("holds.csv")?.contains(",resumed,4.20,") == true
+
+    site.blow_fast("4.2", seconds: 4)
+    expect site.resumes_shown() == 0
+    site.blow_fast("4.2", seconds: 2)
+    for _ in 0..54 {
+      expect site.crews.all(crew => shown(crew) == "RESUME (wind 4.20)")
+      site.blow_fast("4.2", seconds: 1)
+    }
+  })
+}
+
+test "with --thin, a gust between two samples stops every crew at once" {
+  with_site(meter_options: "--thin", site => {
+    site.settle()
+    site.mast.type_text("14.99\n")
+    wait(100ms)
+    expect site.working_crews() == 2
+    site.mast.type_text("15\n")
+    wait(20ms)
+    expect site.working_crews() == 0
+    site.settle()
+  })
+}
+
+test "with --thin, a break in the calm between two samples begins the ten minutes again" {
+  with_site(meter_options: "--thin", site => {
+    site.blow_fast("10", seconds: 30)
+    site.mast.type_text("10\n{each("10.01", "ERR")}\n")
+    site.settle()
   })
 }

@@ -63,16 +63,14 @@ fn repeated(text: Str, period: Duration, count: Size) -> List<Line> {
 // A scene keeps time in whole milliseconds.
 fn date() -> Moment { Moment.from_ms(checkpoint().at) }
 
-// Takes the samples that have reached the server, and expects two copies of each.
-fn received_samples(began: Moment) -> List<Text> {
-  var samples = List<Text>()
-  loop {
-    datagram = write_bytes("server", [], 2s).bytes()
-    if datagram.is_empty() { return samples }
-    expect write_bytes("server", [], 1s).bytes() == datagram
-    Sample { number, taken, speed } = sample.decode(opened(datagram)) else panic("not a sample")
-    samples.push("{number}: {speed} at {(taken.round_down(1ms) - began).float_seconds()}")
-  }
+// Expects two copies of each sample. It looks at the sends, since a socket only holds so many.
+fn sent_samples(began: Moment) -> List<Text> {
+  datagrams = Udp.send.calls.map(call => copy call.args.bytes)
+  datagrams.chunks(2).map(pair => {
+    expect pair.size == 2 and pair[0] == pair[1]
+    Sample { number, taken, speed } = sample.decode(opened(pair[0])) else panic("not a sample")
+    "{number}: {speed} at {(taken.round_down(1ms) - began).float_seconds()}"
+  })
 }
 
 // Gives a meter each line at its time and then ends its input. It has to send just these samples,
@@ -91,7 +89,7 @@ fn expect_samples(lines: [Line], samples: [Text], log: Str = "", option: Str = "
     meter.close_input()
     expect meter.wait_for_exit(1s) == 0
     expect meter.stderr() == log
-    expect received_samples(began) == samples
+    expect sent_samples(began) == samples
   })
 }
 
@@ -163,6 +161,38 @@ test "a jump in the date doesn't alter the second" with scenarios {
       wait(150ms)
     }
 
-    expect received_samples(began) == ["1: 4.20 at 0", second_sample]
+    expect sent_samples(began) == ["1: 4.20 at 0", second_sample]
   })
+}
+
+test "ten calm minutes end on sample 601" with scenarios {
+  expect_samples(repeated("4.2", 250ms, 2401), List.filled_by(601, i => "{i + 1}: 4.20 at {i}"))
+}
+
+// Both are coarse, so that equal speeds and waits of exactly a second are common.
+type Quarters = Int where 0 <= it <= 5
+type Wind = Int where 0 <= it <= 3
+
+test "any input gives the samples and the log of a plain model" (steps: List<(Quarters, Wind?)>)
+    with scenarios {
+  thin = each(true, false)
+  var lines = List<Line>(), samples = List<Text>(), log = ""
+  var time = 0s, sent = List<(Duration, Wind)>(), unreadable = 0
+  for i, (quarters, reading) in steps {
+    time += 250ms * quarters
+    wind = reading else {
+      lines.push((time, "ERR"))
+      log.add("line {i + 1} isn't a speed\n")
+      unreadable += 1
+      continue
+    }
+
+    lines.push((time, "{wind}"))
+    if not thin or sent.all(((then, speed)) => time - then >= 1s or speed < wind) {
+      sent.push((time, wind))
+      samples.push("{sent.size + unreadable}: {wind}.00 at {time.float_seconds()}")
+    }
+  }
+
+  expect_samples(lines, samples, log, if thin { "--thin" } else { "" })
 }
