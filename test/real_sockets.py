@@ -84,6 +84,25 @@ def full_pipe():
     return end
 
 
+def thin_a_torrent():
+    """Two million steady speeds cost a sample a second, and the gust that follows them is sent."""
+    with socket.socket(socket.AF_INET, socket.SOCK_DGRAM) as tap:
+        tap.bind(TAP)
+        began = time.monotonic()
+        meter = start(os.environ["BIN"] + "/meter", "--to", text(TAP), "--thin", log=subprocess.PIPE)
+        _, log = meter.communicate("4.2\n" * 2_000_000 + "15\nERR\n", timeout=30)
+        seconds = time.monotonic() - began
+        assert meter.returncode == 0 and "line 2000002 isn't a speed" in log
+        tap.settimeout(1)
+        samples = []
+        with contextlib.suppress(socket.timeout):
+            while True:
+                samples.append(struct.unpack(">4xQ8xI32x", tap.recv(100)))
+    steady = len(samples) // 2 - 1
+    assert 1 <= steady <= 1 + seconds
+    assert samples[::2] == samples[1::2] == list(enumerate([420] * steady + [1500], start=1))
+
+
 def main():
     tap = socket.socket(socket.AF_INET, socket.SOCK_DGRAM)
     tap.bind(TAP)
@@ -156,6 +175,7 @@ def main():
 
 
 try:
+    thin_a_torrent()
     main()
 finally:
     for child in children:
