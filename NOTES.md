@@ -1,7 +1,7 @@
 # Notes
 
 ## Open questions about the spec
-- **May `--thin` skip a speed that's stronger than the last sample?** The ticket skips every speed within a second of the last sample. But that one may be the gust, or the break in the calm, and rules 1 and 2 outrank the ticket. The meter doesn't know the server's two speeds, so here it sends any stronger speed at once. A steady or falling wind costs one sample a second, and one that rises or flickers costs more. To skip harmless rises too, the meter would have to be told both speeds.
+- **May `--thin` skip a speed that's stronger than the last sample?** The ticket skips every speed within a second of the last sample. But that one may be the gust, or the break in the calm, and rules 1 and 2 outrank the ticket. The meter doesn't know the server's two speeds, so here it sends any stronger speed at once. A steady or falling wind costs one sample a second, and one that rises or flickers costs more: random noise at ten speeds a second takes about 1,200 samples in ten minutes, and not 600. To skip harmless rises too, the meter would have to be told both speeds.
 
 ## Rules that must always hold
 1. One gust at or above the stop speed stops work at once.

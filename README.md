@@ -6,7 +6,7 @@ A UDP beacon that tells crews working at height to stop or resume work. One samp
 |-|-|
 | `out/main` | The server. It receives samples, and broadcasts a beacon about twice a second, and at once when its verdict changes |
 | `out/listener` | Follows the beacons, and prints a line each second and at each change |
-| `out/meter` | Sends a sample for each speed on its standard input, for an anemometer that can't send its own |
+| `out/meter` | Sends a sample for each speed on its standard input, for an anemometer that can't send its own. With `--thin`, it sends about one a second |
 
 ## Running it
 Build with `stet release`. This runs a whole site on one machine, with a steady wind of 4.2, until Ctrl-C:
@@ -30,6 +30,13 @@ On a real site:
 - Keep the `--state` file. It holds one number, which puts beacons in order across restarts.
 - Speeds have two decimal places, in any unit that the samples and both options share. Send a sample about once a second.
 - A listener that's killed outright, as by `kill -9`, or is suspended or hung, can't say stop. If its lines cease, treat that as stop. Do the same for a line that's dated more than a few seconds ago, since a display that falls behind is given the old lines first.
+
+## A fast anemometer
+One lost sample begins the ten minutes again, so ten samples a second are ten times the risk. Give the meter `--thin` to bring that down. The option is for an anemometer that prints at least once a second.
+
+- The first speed is sent at once, and so is any that's read a second or more after the last sample. Jumps in the date don't alter that second.
+- Within the second, a speed is skipped unless it's stronger than that sample, since a stronger one may be a gust. So a steady or falling wind costs at most one sample a second, and one that rises or flickers costs more.
+- A skipped speed uses up no sample number and is never sent. A line that isn't a speed is still logged, and counts as a lost sample.
 
 ## What crews see
 | Line | The wind that it gives |
@@ -80,7 +87,7 @@ Each datagram is one message, followed by its 32-byte HMAC-SHA-256 under `WIND_K
 | Beacon | `WHB2` (4), run (8), number (8), date sent (8), verdict (1), wind in hundredths (4), seconds left (2) |
 | Older beacon | `WHB1` (4), run (8), number (8), date sent (8), verdict (1) |
 
-A sample's number rises by one with each measurement, and a sample may be sent more than once. Beacons are ordered by run, and then by number. Verdict 4 is resume. The others are stops: 1 for missing samples, 2 for wind that's too strong, 5 for wind that isn't calm yet, and 3 while the ten minutes are counted.
+A sample's number rises by one with each measurement that isn't skipped by `--thin`, and a sample may be sent more than once. Beacons are ordered by run, and then by number. Verdict 4 is resume. The others are stops: 1 for missing samples, 2 for wind that's too strong, 5 for wind that isn't calm yet, and 3 while the ten minutes are counted.
 
 A beacon ends after the last figure that it has. So it's 29 bytes for verdict 1, which has none, 35 for verdict 3, whose seconds left run from 600 to 1, and 33 for the others. A listener also follows older beacons, which have verdicts 1 to 4, and shows them without figures. An older listener shows `STOP: no beacons` for this server, so upgrade the listeners first.
 
@@ -110,6 +117,11 @@ Proved of the record's entries (src/holds.stet), for any verdicts:
 - A hold's peak is the strongest of its samples, including those that began and ended it. Its length is by the steady clock, rounded down.
 - The server's loop works them out from every verdict that it announces, and queues each before it receives anything more. That loop never touches a file.
 
+Proved of the meter (src/meter), for any lines at any times:
+- A speed is only skipped with `--thin`, and then only within a second of a sample that's at least as strong. So thinning hides no gust and no break in the calm.
+- Of the speeds that the thinner lets through, each is a second or more after the one before, by the steady clock, or is stronger than it.
+- A skipped speed uses up no sample number, and every other line uses one. Every other speed goes to the sender twice, under that number, before the next line is taken.
+
 Proved of the code around those decisions:
 - Both loops decide on each message that they receive before they take the next, and neither replaces its decision's memory with a new one. The server decides by the speeds in its options.
 - The server only sends a resume if that's its latest decision. A changed verdict always gives a beacon, with a higher number, which goes to the sender before anything more is received.
@@ -129,8 +141,9 @@ Only tested:
 - That every destination is sent the signed beacon even while others stall, and that neither a send nor a receive waits much over a tenth of a second.
 - That a signal ends each loop, that it doesn't cancel the server's last stop, and that the listener prints one.
 - That the server saves and uses that number, so that runs rise through crashes and power cuts.
-- The signature check itself, that a message which passes it is handed on, and the meter.
+- The signature check itself, that a message which passes it is handed on, and how the meter reads a speed and what it logs.
+- That `--thin` puts every speed to the thinner.
 
-The rules take the time as an argument, and the programs run unchanged on a simulated clock and network. test/real_sockets.py tries the built programs with a real broadcast, floods and a log that nobody reads, and slow/ten_minutes.sh waits out the real ten minutes. Stalled and refused sockets and failing disks are only simulated, and a sleep is only tried as a jump in the date.
+The rules take the time as an argument, and the programs run unchanged on a simulated clock and network. test/real_sockets.py tries the built programs with a real broadcast, floods, a log that nobody reads and two million lines to thin, and slow/ten_minutes.sh waits out the real ten minutes. Stalled and refused sockets and failing disks are only simulated, and a sleep is only tried as a jump in the date.
 
 Three things rest on assumptions. A log that goes to a file on a stalled disk can still hold up the server, so send it to a pipe. A listener can't order a resume against a stop that it never heard, so there it relies on the dates: it can show resume for up to 5 seconds after that stop, plus however far its clock is behind the server's. And the signatures use a library that no cryptographer has reviewed.
