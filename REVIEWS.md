@@ -6,7 +6,7 @@ No bug found.
 ### What was tried
 All of it was on the built programs, over loopback sockets.
 
-- 23 whole sites each waited out the real ten minutes, most of them with `--thin`, on steady, noisy and unevenly timed input. None resumed early. Then each met one event, such as a gust between two samples, a lost gust, samples out of order, a hung meter, `kill -9` and a restart, a second server on the same port, a flood, or a closed log. Some had their record moved, locked, replaced by a pipe or held to a size limit.
+- 22 whole sites each waited out the real ten minutes, most of them with `--thin`, on steady, noisy and unevenly timed input. None resumed early. Then each met one event, such as a gust between two samples, a lost gust, samples out of order, a hung meter, `kill -9` and a restart, a second server on the same port, a flood, or a closed log. Some had their record moved, locked, replaced by a pipe or held to a size limit.
 - The meter read 40 odd lines, such as `+4.2`, `-0`, `18,5`, `1e400`, bytes that aren't text and a million digits. None was sent as weaker than it was, short of its 17th digit. 20 million lines with `--thin` took 2 seconds.
 - The server was given bad options, its own beacons, and state files and records that were empty, cut short, links or pipes. It and a listener took signed messages with extreme dates, numbers and figures, and neither crashed or said resume.
 - A listener met signals, a run number that had gone down, an old stop played back, a full pipe and a paused terminal.
