@@ -95,54 +95,58 @@ A beacon ends after the last figure that it has. So it's 29 bytes for verdict 1,
 Proved of the server's decision (src/monitor.stet), for any samples at any times:
 - A sample at or above the stop speed gives a stop at once, and no resume for ten minutes.
 - Work only resumes on ten minutes of calm samples, by both the server's clock and the anemometer's. They all arrived since the server started, each within 2 seconds of its date, with no number skipped and no more than 3 seconds between any two.
-- It only goes on saying resume while that series stays unbroken, up to the last 3 seconds.
+- It only goes on saying resume while samples keep coming on time with none skipped, and the latest arrived in the last 3 seconds.
 - If the date has moved over 3 seconds since the latest sample arrived, as after a sleep, it says stop and the ten minutes begin again.
-- While samples come on time and the date doesn't jump, work goes on below the stop speed, and resumes as soon as the calm has lasted ten minutes. A calm sample that's repeated or late doesn't disturb that, and after any gap the next new, fresh and calm sample begins the count.
+- While samples come on time and in order, and neither machine's date jumps, work goes on below the stop speed, and resumes as soon as the calm has lasted ten minutes. An extra copy of a calm sample does no harm, however late. But a sample that only arrives after the next one has left a gap.
+- After any gap, the next calm sample that's new and on time begins the ten minutes.
 
 Proved of the listener's decision (src/listener/follower.stet), for any beacons in any order:
-- It shows stop at startup, on any stop beacon, and when no new resume has arrived for 3 seconds. It shows no resume for 5 seconds after it hears a stop, or after the first good beacon that follows startup or a silence. So one resume by itself never starts work.
-- It shows stop if the date has moved over 3 seconds since that resume arrived, as after a sleep.
+- It shows stop at startup, on any stop beacon, and when no new resume has arrived for 3 seconds.
+- It shows stop if the date has moved over 3 seconds since the latest resume arrived, as after a sleep.
+- It shows no resume for 5 seconds after it hears a stop, or after the first good beacon that follows startup or a silence. So one resume by itself never starts work.
 - It only shows a resume that's ordered after every stop it has heard, whatever the clocks say.
 - A resume that's repeated, overtaken or dated over 2 seconds away neither leads to work nor keeps it going.
 - Once those 5 seconds are up, it shows the next resume that's fresh and newer than all it has heard. Only a stop beacon, a silence or such a jump in the date ends that resume, or starts the 5 seconds again.
 
 Proved of the figures:
 - The time left credits no more calm than has been counted by both clocks, and is under a second too long. Short of a gap, neither the wait for the next sample nor a late or repeated calm one changes a figure.
-- A sample that stops work or keeps it stopped gives the words and the speed. While work goes on or calm is counted, the wind is that of the last sample that counted.
-- A listener gives a stop its beacon's figures just if that's dated within 2 seconds, and ordered before none that it has heard. A resume has its beacon's, and an ignored one changes none.
-- Figures never hurry a beacon.
+- When a sample above the calm speed stops work or keeps it stopped, it gives the reason and the wind. While work goes on or calm is counted, the wind is that of the last sample that counted.
+- A listener shows a stop's figures unless its beacon is dated over 2 seconds away, or a newer one has been heard. It shows a resume's figures, and a resume that it ignores changes none.
+- A change of figures alone never sends a beacon early.
 
 Proved of the record's entries (src/holds.stet), for any verdicts:
 - There's one when work stops, one when it resumes, and none in between.
-- A hold's peak is the strongest of its samples, including those that began and ended it. Its length is by the steady clock, rounded down.
-- The server's loop works them out from every verdict that it announces, and queues each before it receives anything more. That loop never touches a file.
+- A hold's peak is the strongest of its samples, including those that began and ended it. Its length leaves out jumps in the date, and is rounded down.
+- While the server runs, it queues the entry for each stop and resume that it announces, before it receives anything more. The loop that decides never touches a file.
 
 Proved of the meter (src/meter), for any lines at any times:
-- A speed is only skipped with `--thin`, and then only within a second of a sample that's at least as strong. So thinning hides no gust and no break in the calm.
-- Of the speeds that the thinner lets through, each is a second or more after the one before, by the steady clock, or is stronger than it.
-- A skipped speed uses up no sample number, and every other line uses one. Every other speed goes to the sender twice, under that number, before the next line is taken.
+- A speed is only skipped with `--thin`, and then only within a second of a sample that's at least as strong. So thinning hides no gust and no break in the calm, provided that sample arrives. If it's lost, work only stops with the next sample, which can be two seconds later.
+- The rule for `--thin` lets through at most one speed a second, unless the wind rises. That the meter applies it to every speed is only tested.
+- A skipped speed uses up no sample number, and every other line uses one. A speed that isn't skipped is sent twice, under that number, before the next line is taken.
 
 Proved of the code around those decisions:
-- Both loops decide on each message that they receive before they take the next, and neither replaces its decision's memory with a new one. The server decides by the speeds in its options.
-- The server only sends a resume if that's its latest decision. A changed verdict always gives a beacon, with a higher number, which goes to the sender before anything more is received.
-- However the server's loop ends, its last verdict is a stop, and any beacon for it goes to the sender.
-- The listener's loop only shows a resume if that's its latest decision, and its other lines say stop. Whenever it waits for a beacon, the last line that it gave to be printed has the words of its latest decision.
+- The server and the listener each decide on a message before they take the next, and neither starts its memory afresh while it runs. The server decides by the speeds in its options.
+- The server only sends a resume if that's its latest decision. A changed verdict always gives a beacon, with a higher number, which is sent before anything more is received.
+- When the server shuts down or its socket fails, the last beacon that it sends is a stop. One that's killed or loses power sends none, and listeners stop for the silence.
+- The listener only shows a resume if that's its latest decision, and its other lines say stop. Whenever it waits for a beacon, the last line that it gave to be printed has the words of its latest decision.
 - Receiving only fails if the socket is closed or broken, and not if it's refused. It returns nothing that the signature check hasn't passed.
 - Both messages read back as they were written. No message can crash a decoder or a decision.
-- The number that's worked out from a state file's contents is above the one in them.
+- A new run's number is above the one that was read from the state file.
 
-Checked at run time: that the steady clock never goes back, on every decision, and that the calm speed is below the stop speed, at startup.
+In all of these, "sent" and "shown" mean handed to the code that sends or prints. A send can still fail, and a datagram or a line can be lost.
+
+Checked at run time: that the steady clock, which ignores jumps in the date, never goes back, on every decision, and that the calm speed is below the stop speed, at startup.
 
 Only tested:
 - Reading the clocks, and printing a line.
-- That the loops leave out no figures, how those are printed, and that they don't hurry a line.
+- That the server and the listener leave out no figures, how those are printed, and that a change in them prints no line early.
 - That `started` and `ended` are queued, and that each entry reaches the record once and in order, on a line of its own.
 - That the task which writes the record holds up no beacon, on a disk that's full, broken or stalled.
 - That every destination is sent the signed beacon even while others stall, and that neither a send nor a receive waits much over a tenth of a second.
-- That a signal ends each loop, that it doesn't cancel the server's last stop, and that the listener prints one.
-- That the server saves and uses that number, so that runs rise through crashes and power cuts.
-- The signature check itself, that a message which passes it is handed on, and how the meter reads a speed and what it logs.
-- That `--thin` puts every speed to the thinner.
+- That a signal ends the server and the listener, that it doesn't cancel the server's last stop, and that the listener prints one.
+- That the server saves and uses its run's number, so that runs rise through crashes and power cuts.
+- The signature check itself, and that a message which passes it is handed on.
+- How the meter reads a line as a speed, that it never rounds one down, and what it logs.
 
 The rules take the time as an argument, and the programs run unchanged on a simulated clock and network. test/real_sockets.py tries the built programs with a real broadcast, floods, a log that nobody reads and two million lines to thin, and slow/ten_minutes.sh waits out the real ten minutes. Stalled and refused sockets and failing disks are only simulated, and a sleep is only tried as a jump in the date.
 
