@@ -1,7 +1,7 @@
 # Notes
 
 ## Open questions about the spec
-- **May `--thin` skip a speed that's stronger than the last sample?** The ticket skips every speed within a second of the last sample. But that one may be the gust, or the break in the calm, and rules 1 and 2 outrank the ticket. The meter doesn't know the server's two speeds, so here it sends any stronger speed at once. A steady or falling wind costs one sample a second, and one that rises or flickers costs more: random noise at ten speeds a second takes about 1,200 samples in ten minutes, and not 600. To skip harmless rises too, the meter would have to be told both speeds.
+None.
 
 ## Rules that must always hold
 1. One gust at or above the stop speed stops work at once.
@@ -16,6 +16,7 @@
 10. With `--thin`, a steady wind costs at most one sample a second, however fast it's printed.
 11. The server never takes a skipped speed for a lost sample.
 12. Without `--thin`, the meter sends every speed.
+13. `--thin` never skips a speed that's stronger than the last sample, since it may be the gust or the break in the calm.
 
 ## Other rules that a user would notice
 - One lost sample is a gap, since it may have been the gust.
@@ -34,6 +35,7 @@
 - A refused receive is ignored. A server or a listener whose socket has failed exits with 1.
 - A server that's told to shut down, or whose socket has failed, sends a last stop unless it has just sent the same one. A listener prints one.
 - SIGTERM and SIGINT shut either down with exit code 0. After SIGHUP, SIGQUIT or SIGXCPU it shuts down in the same way, and then ends by that signal.
+- A server or a listener whose output has failed or closed may end with 101 or by SIGPIPE after SIGTERM, rather than with 0.
 - A server doesn't start if it can't read or save its state file. If the file is missing, it numbers its run from the date.
 - The meter rounds speeds up to two places, and sends one that's too large for a sample as the largest. A line that isn't a speed is logged, and counts as a lost sample.
 - With `--thin`, the meter skips a speed that's read less than a second after the last sample sent, unless it's stronger than that sample once both are rounded. Every sample begins a new second, and jumps in the date don't alter it.
