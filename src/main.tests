@@ -357,6 +357,23 @@ test "bad options are refused" {
   })
 }
 
+test "a repeated option is refused by its name, before any beacon" {
+  scenarios.run(main, autostart: false, settings: [key_setting], () => {
+    udp_listen_at("crew", 9001)
+    (name, value) = each(
+      ("--stop", "50"),
+      ("--stop", "15"),
+      ("--calm", "14"),
+      ("--listen", "127.0.0.1:8091"),
+      ("--state", "other"),
+      ("--record", "other.csv"),
+    )
+    server = start_command("{good_arguments} --record holds.csv {name}{each(" ", "=")}{value}")
+    expect server.wait_for_exit(1s) == 2 and server.stderr().contains("{name} was given twice")
+    expect waiting_beacons().is_empty()
+  })
+}
+
 // ## The record
 
 const header = "date,event,wind,seconds"

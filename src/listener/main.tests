@@ -124,6 +124,14 @@ test "a hangup doesn't leave resume as the last line" {
   })
 }
 
+test "a repeated option is refused by its name" {
+  scenarios.run(main, autostart: false, () => {
+    listener = start_command("{key_setting} --listen 127.0.0.1:8090 --listen 127.0.0.1:8091")
+    expect listener.wait_for_exit(1s) == 2
+    expect listener.stderr().contains("--listen was given twice")
+  })
+}
+
 test "a receive that's refused leaves the listener running" {
   with_listener(since => {
     resume(since)

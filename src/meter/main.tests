@@ -51,6 +51,15 @@ test "a sample is dated when its line arrives" with scenarios {
   })
 }
 
+test "a repeated option is refused by its name" with scenarios {
+  scenarios.run(main, autostart: false, () => {
+    (name, value) = each(("--to", "127.0.0.1:9001"), ("--thin", ""))
+    outcome = run_command("{key_setting} --to 127.0.0.1:9000 --thin {name} {value}", input: "4.2\n")
+    expect outcome.exit_code == 2 and outcome.stderr.contains("{name} was given twice")
+    expect Udp.send never called
+  })
+}
+
 // ## Thinning
 
 // What the anemometer prints, and how long after its first line.
