@@ -25,6 +25,7 @@ The listener prints lines like these. `kill %1 %2` ends it and the server.
 
 On a real site:
 - Give the server `--listen :9000` and the network's IPv4 broadcast address, as in `--to 192.168.1.255:9001`. Repeat `--to` for more networks or single listeners. Give each listener `--listen :9001`.
+- No other option may be repeated. Each program refuses one that is, by its name, with exit code 2.
 - Give every machine the same `WIND_KEY`, of at least 16 bytes. Anyone who has it can send a resume. Each key is for one anemometer and one server.
 - Keep the clocks within a second of each other. If they're over two seconds apart, crews see stop.
 - Keep the `--state` file. It holds one number, which puts beacons in order across restarts.

@@ -154,7 +154,8 @@ fn serve(edit receiver: Receiver, edit sender: Sender, limits: Limits, run: u64)
 
 // The exit code is 2 for a bad option, and 1 for any other failure.
 fn main() {
-  Options { listen, to, stop, calm, state, record: record_file } = cli.read<Options>("wind-server")
+  Options { listen, to, stop, calm, state, record: record_file } =
+    cli.read<Options>("wind-server", reject_repeats: true)
   key = site_key.from_env()
   var sender = Sender.open(to, key)
 

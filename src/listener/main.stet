@@ -85,7 +85,7 @@ fn follow(edit receiver: Receiver) {
 
 // The exit code is 2 for a bad option, and 1 for any other failure.
 fn main() {
-  Options { listen } = cli.read<Options>("wind-listener")
+  Options { listen } = cli.read<Options>("wind-listener", reject_repeats: true)
   key = site_key.from_env()
   _serving = serving.begin()
   var receiver = Receiver.open(listen, key)

@@ -35,7 +35,13 @@ fn parse_speed(line: [u8]) -> Speed? {
 
 // The exit code is 2 for a bad option, and 1 for any other failure.
 fn main() {
-  Options { to, thin } = cli.read<Options>("wind-meter")
+  Options { to, thin } = cli.read<Options>("wind-meter", reject_repeats: true)
+
+  // `reject_repeats` doesn't cover a flag.
+  if Env.args().count(argument => argument == "--thin") > 1 {
+    fail cli.invalid("wind-meter", "--thin was given twice")
+  }
+
   var sender = Sender.open([to], site_key.from_env()), number = u64(0)
   var thinner = Thinner.new(), line_number = 0
   io.each_stdin_line(line => {
