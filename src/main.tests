@@ -445,6 +445,21 @@ test "the last stop of a server that ends during work isn't a hold" {
   })
 }
 
+test "SIGALRM during work gives a last stop, and is recorded as an end with no hold" {
+  scenarios.run(main, autostart: false, () => {
+    udp_listen_at("meter", 9002)
+    udp_listen_at("crew", 9001)
+    server = start_command("{key_setting} {good_arguments} --record holds.csv")
+    wait(1s)
+    udp_connect_to("meter", 8090)
+    var meter = Meter {}
+    meter.settle()
+    server.signal(:alrm)
+    expect server.wait_for_exit(1s) == 142 and verdict() == :no_samples
+    expect recorded_events() == ["started", "resumed", "ended"] and recorded()[2] == "ended,,"
+  })
+}
+
 test "every signal that asks a program to end is recorded" {
   (signal, exit_code) = each_ending()
   scenarios.run(main, autostart: false, () => {

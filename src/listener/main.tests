@@ -124,6 +124,21 @@ test "a hangup doesn't leave resume as the last line" {
   })
 }
 
+test "SIGUSR1 doesn't leave resume as the last line" {
+  scenarios.run(main, autostart: false, () => {
+    listener = start_command("{key_setting} --listen 127.0.0.1:8090")
+    wait(1s)
+    udp_connect_to("server", 8090)
+    send_resumes()
+    send(datagram(20, :resume, Figures { wind: 4.2 }))
+    wait(1100ms)
+    expect listener.stdout().ends_with(" RESUME (wind 4.20)\n")
+    listener.signal(:usr1)
+    expect listener.wait_for_exit(1s) == 138
+    expect listener.stdout().ends_with("STOP: the listener has ended\n")
+  })
+}
+
 test "a repeated option is refused by its name" {
   scenarios.run(main, autostart: false, () => {
     listener = start_command("{key_setting} --listen 127.0.0.1:8090 --listen 127.0.0.1:8091")
