@@ -1,7 +1,12 @@
 // The ways that a program can be asked to end.
 import unix { SignalKind }
 
-// Each signal that asks a program to end, with the exit code that a shell should then see.
+// POSIX has these do nothing to a program, or only suspend it.
+const harmless: List<SignalKind> = [:chld, :cont, :urg, :winch, :tstp]
+
+// Each signal that would end a program and that it can catch, with the exit code that a shell
+// should then see.
 pub fn each_ending() -> (SignalKind, Int) {
-  each<(SignalKind, Int)>((:term, 0), (:int, 0), (:hup, 129), (:quit, 131), (:xcpu, 152))
+  signal = each(SignalKind.all.filter(kind => kind.can_be_received and not harmless.has(kind)))
+  (signal, if signal is :term | :int { 0 } else { 128 + signal.number })
 }

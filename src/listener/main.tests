@@ -1,4 +1,5 @@
 // These tests run the real listener on a simulated network and clock, and play its server.
+import sim
 import server/scenarios {
   Checkpoint, checkpoint, send_sigterm, start, start_command, udp_connect_to, wait, write_bytes,
 }
@@ -163,6 +164,32 @@ test "the last line is stop if the socket fails" {
     resume(since)
     Udp.receive.answer_next(each(:closed, :malformed))
     wait(200ms)
+    expect shown(since).last() == "STOP: the listener has ended" and since.exit_codes() == [1]
+  })
+}
+
+// The display may still have the resume of an earlier run that was killed.
+test "the last line is stop if the listener can't start" {
+  scenarios.run(main, autostart: false, () => {
+    _ = start_command("{key_setting} --listen 127.0.0.1:8090")
+    wait(1s)
+    (arguments, exit_code) = each(
+      ("{key_setting} --listen 127.0.0.1:8090", 1),
+      ("{key_setting} --listen nowhere", 2),
+      ("WIND_KEY=short --listen 127.0.0.1:8091", 2),
+    )
+    listener = start_command(arguments)
+    expect listener.wait_for_exit(1s) == exit_code
+    expect listener.stdout().ends_with("STOP: the listener has ended\n")
+  })
+}
+
+test "the last line is stop if a check fails at run time" {
+  with_listener(since => {
+    resume(since)
+    sim.allow_panics(1)
+    Clock.monotonic.answer_next(MonotonicTime.distant_past())
+    wait(500ms)
     expect shown(since).last() == "STOP: the listener has ended" and since.exit_codes() == [1]
   })
 }
