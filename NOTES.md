@@ -17,6 +17,7 @@ None.
 11. The server never takes a skipped speed for a lost sample.
 12. Without `--thin`, the meter sends every speed.
 13. `--thin` never skips a speed that's stronger than the last sample, since it may be the gust or the break in the calm.
+14. However a listener ends, its last line says stop, if it could still print one.
 
 ## Other rules that a user would notice
 - One lost sample is a gap, since it may have been the gust.
@@ -33,8 +34,10 @@ None.
 - A stop beacon that arrives late or twice still stops that crew for five seconds.
 - A silence starts a listener's five seconds again even if it was already showing stop, so beacons that come over three seconds apart never start work.
 - A refused receive is ignored. A server or a listener whose socket has failed exits with 1.
-- A server that's told to shut down, or whose socket has failed, sends a last stop unless it has just sent the same one. A listener prints one.
-- SIGTERM and SIGINT shut either down with exit code 0. After SIGHUP, SIGQUIT or SIGXCPU it shuts down in the same way, and then ends by that signal.
+- A server that's told to shut down, or whose socket has failed, sends a last stop unless it has just sent the same one. A listener prints one, even if it ends because it can't start.
+- SIGTERM and SIGINT shut either down with exit code 0. After any other signal that would end it and that it can catch, it shuts down in the same way, and then ends by that signal. After SIGXCPU, a server now and then exits with 152 instead, which a shell shows alike.
+- SIGUSR1, SIGUSR2, SIGALRM, SIGVTALRM, SIGPROF, SIGIO, SIGPWR and the real-time signals shut either down even if it was started with them ignored. SIGHUP under `nohup` doesn't.
+- A listener whose display is paused or full can take about ten seconds to end after one of those signals, where SIGHUP takes about two.
 - A server or a listener whose output has failed or closed may end with 101 or by SIGPIPE after SIGTERM, rather than with 0.
 - A server doesn't start if it can't read or save its state file. If the file is missing, it numbers its run from the date.
 - The meter rounds speeds up to two places, and sends one that's too large for a sample as the largest. A line that isn't a speed is logged, and counts as a lost sample.

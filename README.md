@@ -30,7 +30,8 @@ On a real site:
 - Keep the clocks within a second of each other. If they're over two seconds apart, crews see stop.
 - Keep the `--state` file. It holds one number, which puts beacons in order across restarts.
 - Speeds have two decimal places, in any unit that the samples and both options share. Send a sample about once a second.
-- A listener that's killed outright, as by `kill -9`, or is suspended or hung, can't say stop. If its lines cease, treat that as stop. Do the same for a line that's dated more than a few seconds ago, since a display that falls behind is given the old lines first.
+- A signal that would end the server or a listener makes it say stop first. These can't be caught, and still leave no last stop and no `ended`: SIGKILL, SIGABRT, SIGBUS, SIGFPE, SIGILL, SIGSEGV, SIGSYS, SIGTRAP, SIGSTKFLT, and Linux's signals 32 and 33. Nor is there one when SIGSTOP, SIGTSTP (Ctrl-Z), SIGTTIN or SIGTTOU suspends a program.
+- A listener that's killed in that way, or is suspended or hung, can't say stop. If its lines cease, treat that as stop. Do the same for a line that's dated more than a few seconds ago, since a display that falls behind is given the old lines first.
 
 ## A fast anemometer
 One lost sample begins the ten minutes again, so ten samples a second are ten times the risk. Give the meter `--thin` to bring that down. The option is for an anemometer that prints at least once a second.
@@ -144,11 +145,11 @@ Only tested:
 - That `started` and `ended` are queued, and that each entry reaches the record once and in order, on a line of its own.
 - That the task which writes the record holds up no beacon, on a disk that's full, broken or stalled.
 - That every destination is sent the signed beacon even while others stall, and that neither a send nor a receive waits much over a tenth of a second.
-- That a signal ends the server and the listener, that it doesn't cancel the server's last stop, and that the listener prints one.
+- That each signal which can be caught ends the server and the listener, and doesn't cancel the server's last stop. That the listener prints one then, and when it fails.
 - That the server saves and uses its run's number, so that runs rise through crashes and power cuts.
 - The signature check itself, and that a message which passes it is handed on.
 - How the meter reads a line as a speed, that it never rounds one down, and what it logs.
 
-The rules take the time as an argument, and the programs run unchanged on a simulated clock and network. test/real_sockets.py tries the built programs with a real broadcast, floods, a log that nobody reads and two million lines to thin, and slow/ten_minutes.sh waits out the real ten minutes. Stalled and refused sockets and failing disks are only simulated, and a sleep is only tried as a jump in the date.
+The rules take the time as an argument, and the programs run unchanged on a simulated clock and network. test/real_sockets.py tries the built programs with a real broadcast, floods, a log that nobody reads and two million lines to thin, test/signals.py sends them real signals, and slow/ten_minutes.sh waits out the real ten minutes. Stalled and refused sockets and failing disks are only simulated, and a sleep is only tried as a jump in the date.
 
 Three things rest on assumptions. A log that goes to a file on a stalled disk can still hold up the server, so send it to a pipe. A listener can't order a resume against a stop that it never heard, so there it relies on the dates: it can show resume for up to 5 seconds after that stop, plus however far its clock is behind the server's. And the signatures use a library that no cryptographer has reviewed.

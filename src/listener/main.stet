@@ -23,17 +23,8 @@ data Options is cli.Cli {
 claim never uses Stdout except [show, cli.read]
 
 // One follower hears every beacon, so no stop is forgotten.
+claim never uses Follower.step except [follow]
 claim before Follower.new(_) { Follower.step never called }
-
-// The follower is given the beacon that was just received, and the time.
-claim before Follower.step(_, heard, now) {
-  (last timing.now returned time and time == now)
-    and (last Receiver.receive returned message
-      and heard == match message {
-        some(bytes) => beacon.decode(bytes)
-        none => none
-      })
-}
 
 fn describe(figures: Figures?) -> LogLine {
   Figures { wind, seconds_left } = figures else return ""
@@ -48,6 +39,16 @@ fn show(words: Literal, figures: Figures? = none) {
 }
 
 fn follow(edit receiver: Receiver) {
+  // The follower is given the beacon that was just received, and the time.
+  claim before Follower.step(_, heard, now) {
+    (last timing.now returned time and time == now)
+      and (last Receiver.receive returned message
+        and heard == match message {
+          some(bytes) => beacon.decode(bytes)
+          none => none
+        })
+  }
+
   // Every line says stop, unless the follower has just decided on a resume.
   claim before show(words) {
     words.starts_with("STOP: ") or last Follower.step returned :told(:resume)
@@ -85,15 +86,20 @@ fn follow(edit receiver: Receiver) {
 
 // The exit code is 2 for a bad option, and 1 for any other failure.
 fn main() {
-  Options { listen } = cli.read<Options>("wind-listener", reject_repeats: true)
-  key = site_key.from_env()
   _serving = serving.begin()
-  var receiver = Receiver.open(listen, key)
   shutdown.until_signal(() => {
     _farewell = Farewell {}
-    follow(edit receiver)
+    Options { listen } = cli.read<Options>("wind-listener", reject_repeats: true)
+    key = site_key.from_env()
+
+    // A panic in main's own task would skip the farewell.
+    tasks.isolated(() => {
+      var receiver = Receiver.open(listen, key)
+      follow(edit receiver)
+    })
   })
 }
 
-// Keeps a resume from being the last line after a signal, or if the socket fails.
+// Keeps a resume from being the last line, however the listener ends. That includes a failure to
+// start, since the display may still have the resume of an earlier run that was killed.
 unique type Farewell {} cleanup show("STOP: the listener has ended")
