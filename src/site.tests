@@ -209,6 +209,25 @@ test "with --thin, a gust between two samples stops every crew at once" {
   })
 }
 
+test "with --thin, a gust that's lost stops every crew with the next line" {
+  with_site(meter_options: "--thin", site => {
+    site.settle()
+    site.mast.type_text("4.2\n")
+    wait(300ms)
+    partition([host("mast")])
+    site.mast.type_text("20\n")
+    wait(20ms)
+    site.mast.type_text("20\n")
+    wait(40ms)
+    heal_network()
+    wait(40ms)
+    expect site.working_crews() == 2
+    site.mast.type_text("20\n")
+    wait(20ms)
+    expect site.crews.all(crew => shown(crew) == "STOP: the wind is too strong (wind 20.00)")
+  })
+}
+
 test "with --thin, a break in the calm between two samples begins the ten minutes again" {
   with_site(meter_options: "--thin", site => {
     site.blow_fast("10", seconds: 30)

@@ -1,7 +1,10 @@
+import net
 import server/scenarios {
   checkpoint, move_clock, run_command, start_command, udp_listen_at, wait, write_bytes,
 }
 import /share/test_keys { key_setting, opened }
+
+with scenarios, Tap = Datagrams {}, Udp = TappedUdp {}
 
 test "speeds are rounded up" {
   expect parse_speed("0") == 0 and parse_speed(" 10.1 \r") == 10.1 and parse_speed("10") == 10
@@ -21,7 +24,7 @@ test "what isn't a speed is never taken for calm" {
   expect parse_speed(each("", "ERR", "NaN", "inf", "-1", "-0.001", "-1e30", "5 m/s")) is none
 }
 
-test "each line is sent twice, and an unreadable one leaves a gap" with scenarios {
+test "each line is sent twice, and an unreadable one leaves a gap" {
   scenarios.run(main, autostart: false, () => {
     udp_listen_at("server", 9000)
     outcome = run_command("{key_setting} --to 127.0.0.1:9000", input: "4.5\nERR\n16\n")
@@ -39,7 +42,7 @@ test "each line is sent twice, and an unreadable one leaves a gap" with scenario
   })
 }
 
-test "a sample is dated when its line arrives" with scenarios {
+test "a sample is dated when its line arrives" {
   scenarios.run(main, autostart: false, () => {
     udp_listen_at("server", 9000)
     meter = start_command("{key_setting} --to 127.0.0.1:9000")
@@ -51,7 +54,7 @@ test "a sample is dated when its line arrives" with scenarios {
   })
 }
 
-test "a repeated option is refused by its name" with scenarios {
+test "a repeated option is refused by its name" {
   scenarios.run(main, autostart: false, () => {
     (name, value) = each(("--to", "127.0.0.1:9001"), ("--thin", ""))
     outcome = run_command("{key_setting} --to 127.0.0.1:9000 --thin {name} {value}", input: "4.2\n")
@@ -72,19 +75,41 @@ fn repeated(text: Str, period: Duration, count: Size) -> List<Line> {
 // A scene keeps time in whole milliseconds.
 fn date() -> Moment { Moment.from_ms(checkpoint().at) }
 
-// Expects two copies of each sample. It looks at the sends, since a socket only holds so many.
-fn sent_samples(began: Moment) -> List<Text> {
-  datagrams = Udp.send.calls.map(call => copy call.args.bytes)
-  datagrams.chunks(2).map(pair => {
-    expect pair.size == 2 and pair[0] == pair[1]
-    Sample { number, taken, speed } = sample.decode(opened(pair[0])) else panic("not a sample")
-    "{number}: {speed} at {(taken.round_down(1ms) - began).float_seconds()}"
+// A sample in one datagram, and when that was sent. Both times are since the first line.
+data Sent { number: u64, speed: Speed, dated: Duration, at: Duration }
+
+fn Sent.words(self) -> Text { "{@number}: {@speed} at {F64(@dated.ms()) / 1000.0}" }
+
+// Notes each send as it's made, since a socket only holds so many.
+shared port Tap = Datagrams { add, since }
+
+data Datagrams { all: List<(Moment, List<u8>)> = [] }
+
+fn Datagrams.add(edit self, at: Moment, bytes: [u8]) { @all.push((at, copy bytes)) }
+
+fn Datagrams.since(self, began: Moment) -> List<Sent> {
+  @all.map(((at, bytes)) => {
+    Sample { number, taken, speed } = sample.decode(opened(bytes)) else panic("not a sample")
+    Sent { number, speed, dated: taken.round_down(1ms) - began, at: at.round_down(1ms) - began }
   })
 }
 
-// Gives a meter each line at its time and then ends its input. It has to send just these samples,
-// log nothing but `log`, and exit with 0.
-fn expect_samples(lines: [Line], samples: [Text], log: Str = "", option: Str = "--thin") {
+data TappedUdp {}
+
+TappedUdp is Udp {
+  forward listen, connect, connect_public, write, write_all, send_public, receive, receive_now
+  forward reply, reply_all, close
+
+  fn send(self, s: net.Socket, to: net.Host, port: net.Port, bytes: [u8]) -> Udp.send {
+    Tap.add(Clock.now(), bytes)
+    Udp.send(s, to, port, bytes)
+  }
+}
+
+// Gives a meter each line at its time and then ends its input. It has to exit with 0. Returns what
+// it sent, and its log.
+fn run_meter(lines: [Line], option: Str) -> (List<Sent>, Text) {
+  var sends = List<Sent>(), log = ""
   scenarios.run(main, autostart: false, () => {
     udp_listen_at("server", 9000)
     meter = start_command("{key_setting} --to 127.0.0.1:9000 {option}")
@@ -97,36 +122,56 @@ fn expect_samples(lines: [Line], samples: [Text], log: Str = "", option: Str = "
 
     meter.close_input()
     expect meter.wait_for_exit(1s) == 0
-    expect meter.stderr() == log
-    expect sent_samples(began) == samples
+    (sends, log) = (Tap.since(began), meter.stderr())
   })
+
+  (sends, log)
 }
 
-test "--thin sends a steady wind once a second, and nothing more when the input ends"
-    with scenarios {
+// The meter has to send just these samples, each twice as it's read. At each time in `copies` it
+// has to send its last sample once more, unchanged. It may log nothing but `log`.
+fn expect_samples(
+  lines: [Line],
+  samples: [Text],
+  copies: [Duration] = [],
+  log: Str = "",
+  option: Str = "--thin",
+) {
+  (sends, logged) = run_meter(lines, option)
+  expect logged == log
+  groups = sends.chunks_by(sent => (sent.number, sent.speed, sent.dated)).list()
+  expect groups.map(group => group[0].words()) == samples
+  for group in groups {
+    expect group.size >= 2 and group[0] == group[1] and group[0].at == group[0].dated
+  }
+
+  expect groups.flat_map(group => group[2..].map(sent => sent.at)) == copies
+}
+
+test "--thin sends a steady wind once a second, and nothing more when the input ends" {
   expect_samples(repeated("4.2", 100ms, 30), ["1: 4.20 at 0", "2: 4.20 at 1", "3: 4.20 at 2"])
 }
 
-test "without --thin, every speed is sent" with scenarios {
+test "without --thin, every speed is sent" {
   samples = List.filled_by(30, i => "{i + 1}: 4.20 at {F64(i) / 10.0}")
   expect_samples(repeated("4.2", 100ms, 30), samples, option: "")
 }
 
-test "--thin skips a falling wind, and rounds up what it sends" with scenarios {
+test "--thin skips a falling wind, and rounds up what it sends" {
   expect_samples(
     [(0s, "8"), (250ms, "7.5"), (500ms, "7"), (750ms, "6.5"), (1s, "6.001")],
     ["1: 8.00 at 0", "2: 6.01 at 1"],
   )
 }
 
-test "the second runs from the last sample sent" with scenarios {
+test "the second runs from the last sample sent" {
   expect_samples(
     [(0s, "5"), (999ms, "5"), (1.5s, "5"), (2.25s, "5"), (2.5s, "5")],
     ["1: 5.00 at 0", "2: 5.00 at 1.5", "3: 5.00 at 2.5"],
   )
 }
 
-test "the log counts the skipped lines, and the samples' numbers don't" with scenarios {
+test "the log counts the skipped lines, and the samples' numbers don't" {
   expect_samples(
     repeated("4", 250ms, 4) + [(1.25s, "ERR"), (1.5s, "4")],
     ["1: 4.00 at 0", "3: 4.00 at 1.5"],
@@ -134,7 +179,7 @@ test "the log counts the skipped lines, and the samples' numbers don't" with sce
   )
 }
 
-test "an unreadable line within the second still leaves a gap" with scenarios {
+test "an unreadable line within the second still leaves a gap" {
   expect_samples(
     [(0s, "4"), (250ms, "ERR"), (500ms, "4"), (1s, "4")],
     ["1: 4.00 at 0", "3: 4.00 at 1"],
@@ -142,21 +187,38 @@ test "an unreadable line within the second still leaves a gap" with scenarios {
   )
 }
 
-test "a stronger speed is sent at once, and begins a new second" with scenarios {
+test "a stronger speed is sent at once, and begins a new second" {
   expect_samples(
     [(0s, "4"), (100ms, "16"), (100ms, "18"), (200ms, "4"), (300ms, "17"), (1s, "4"), (1.1s, "4")],
     ["1: 4.00 at 0", "2: 16.00 at 0.1", "3: 18.00 at 0.1", "4: 4.00 at 1.1"],
   )
 }
 
-test "a speed is only stronger if its sample would be" with scenarios {
+test "a skipped speed sends the last sample again, unless something was just sent" {
+  expect_samples(
+    [(0s, "4.2"), (300ms, "20"), (320ms, "20"), (400ms, "20"), (500ms, "19"), (1.3s, "19")],
+    ["1: 4.20 at 0", "2: 20.00 at 0.3", "3: 19.00 at 1.3"],
+    copies: [400ms, 500ms],
+  )
+}
+
+test "the first speed after a line that isn't one is never skipped" {
+  expect_samples(
+    [(0s, "4.2"), (100ms, "OVER"), (200ms, "4.2"), (300ms, "4.2")],
+    ["1: 4.20 at 0", "3: 4.20 at 0.2"],
+    copies: [300ms],
+    log: "line 2 isn't a speed\n",
+  )
+}
+
+test "a speed is only stronger if its sample would be" {
   expect_samples(
     [(0s, "9.991"), (100ms, "10"), (200ms, "10.001")],
     ["1: 10.00 at 0", "2: 10.01 at 0.2"],
   )
 }
 
-test "a jump in the date doesn't alter the second" with scenarios {
+test "a jump in the date doesn't alter the second" {
   (jump, second_sample) = each((-1h, "2: 4.20 at -3599"), (1h, "2: 4.20 at 3601"))
   scenarios.run(main, autostart: false, () => {
     udp_listen_at("server", 9000)
@@ -170,11 +232,12 @@ test "a jump in the date doesn't alter the second" with scenarios {
       wait(150ms)
     }
 
-    expect sent_samples(began) == ["1: 4.20 at 0", second_sample]
+    expect Tap.since(began).map(sent => sent.words())
+      == List<Text>.filled(2, "1: 4.20 at 0") + List<Text>.filled(2, second_sample)
   })
 }
 
-test "ten calm minutes end on sample 601" with scenarios {
+test "ten calm minutes end on sample 601" {
   expect_samples(repeated("4.2", 250ms, 2401), List.filled_by(601, i => "{i + 1}: 4.20 at {i}"))
 }
 
@@ -182,8 +245,7 @@ test "ten calm minutes end on sample 601" with scenarios {
 type Quarters = Int where 0 <= it <= 5
 type Wind = Int where 0 <= it <= 3
 
-test "any input gives the samples and the log of a plain model" (steps: List<(Quarters, Wind?)>)
-    with scenarios {
+test "any input gives the samples and the log of a plain model" (steps: List<(Quarters, Wind?)>) {
   thin = each(true, false)
   var lines = List<Line>(), samples = List<Text>(), log = ""
   var time = 0s, sent = List<(Duration, Wind)>(), unreadable = 0
@@ -203,5 +265,5 @@ test "any input gives the samples and the log of a plain model" (steps: List<(Qu
     }
   }
 
-  expect_samples(lines, samples, log, if thin { "--thin" } else { "" })
+  expect_samples(lines, samples, [], log, if thin { "--thin" } else { "" })
 }
