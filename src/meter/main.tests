@@ -267,3 +267,31 @@ test "any input gives the samples and the log of a plain model" (steps: List<(Qu
 
   expect_samples(lines, samples, [], log, if thin { "--thin" } else { "" })
 }
+
+type Ticks = Int where 1 <= it <= 12
+
+// Whatever was lost before, the server can then learn of a gust or an unreadable line.
+test "each speed is answered by a datagram that's no weaker, and under 0.05 seconds old" (
+  steps: List<(Ticks, Wind?)>,
+) {
+  var lines = List<Line>(), time = 0s
+  for (ticks, reading) in steps {
+    time += 10ms * ticks
+    lines.push((time, if reading is some(wind) { "{wind}" } else { "OVER" }))
+  }
+
+  (sends, _) = run_meter(lines, each("--thin", ""))
+  var unreadable_at = 0s
+  for i, (read_at, _) in lines {
+    wind = steps[i].1 else {
+      unreadable_at = read_at
+      continue
+    }
+
+    expect sends.any(sent => {
+      0s <= read_at - sent.at < 50ms
+        and sent.speed.units >= wind * 100
+        and sent.dated > unreadable_at
+    })
+  }
+}
