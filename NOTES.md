@@ -13,7 +13,7 @@ None.
 7. The time left never credits calm that the server hasn't counted.
 8. While the disk works, the record has every hold that the server announced, once, in order, and no others.
 9. Neither the figures nor the record, even on a full or stalled disk, ever delays or changes a stop or a resume.
-10. With `--thin`, a steady wind costs at most one sample a second, however fast it's printed.
+10. With `--thin`, a steady wind uses one sample number a second at most, however fast it's printed.
 11. The server never takes a skipped speed for a lost sample.
 12. Without `--thin`, the meter sends every speed.
 13. `--thin` never skips a speed that's stronger than the last sample, since it may be the gust or the break in the calm.
@@ -41,11 +41,11 @@ None.
 - A server or a listener whose output has failed or closed may end with 101 or by SIGPIPE after SIGTERM, rather than with 0.
 - A server doesn't start if it can't read or save its state file. If the file is missing, it numbers its run from the date.
 - The meter rounds speeds up to two places, and sends one that's too large for a sample as the largest. A line that isn't a speed is logged, and counts as a lost sample.
-- With `--thin`, the meter skips a speed that's read less than a second after the last sample sent, unless it's stronger than that sample once both are rounded. Every sample begins a new second, and jumps in the date don't alter it.
+- With `--thin`, the meter skips a speed that's read less than a second after the last sample sent, unless it's stronger than that sample once both are rounded, or is the first speed after a line that isn't one. Every sample begins a new second, and jumps in the date don't alter it.
 - A skipped speed uses up no sample number, isn't logged, and is never sent later. A line number in the log counts every line of the input.
-- With `--thin`, a line that isn't a speed still counts as a lost sample, even within the second. It neither begins nor ends that second, so the server sees the gap with the next sample that's due.
-- With `--thin`, a sample that's lost, or whose send fails, still begins a second. So if it was a gust, work only stops with the next sample, which reveals the gap.
-- The 3 seconds of silence run from the last sample, and not from a speed that was skipped after it.
+- With `--thin`, a line that isn't a speed still counts as a lost sample, even within the second. It sends nothing, so the server sees the gap with the next speed.
+- With `--thin`, a sample that's lost, or whose send fails, still begins a second. The 0.05 seconds before a copy run from the end of the last send, even if it failed.
+- The 3 seconds of silence run from the last sample, and not from a speed that was skipped after it, or from a second copy.
 - Datagrams with the wrong key, samples with a wrong date and failed sends are each logged at most once a minute.
 - A change between "too strong" and "not calm yet" is a change of verdict, so it's sent and shown at once.
 - A second copy of the newest stop beacon keeps its figures while its date is within two seconds, since it isn't ordered before one already heard.

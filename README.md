@@ -6,7 +6,7 @@ A UDP beacon that tells crews working at height to stop or resume work. One samp
 |-|-|
 | `out/main` | The server. It receives samples, and broadcasts a beacon about twice a second, and at once when its verdict changes |
 | `out/listener` | Follows the beacons, and prints a line each second and at each change |
-| `out/meter` | Sends a sample for each speed on its standard input, for an anemometer that can't send its own. With `--thin`, it sends about one a second |
+| `out/meter` | Sends a sample for each speed on its standard input, for an anemometer that can't send its own. With `--thin`, it sends about one new sample a second |
 
 ## Running it
 Build with `stet release`. This runs a whole site on one machine, with a steady wind of 4.2, until Ctrl-C:
@@ -38,7 +38,8 @@ One lost sample begins the ten minutes again, so ten samples a second are ten ti
 
 - The first speed is sent at once, and so is any that's read a second or more after the last sample. Jumps in the date don't alter that second.
 - Within the second, a speed is skipped unless it's stronger than that sample, since a stronger one may be a gust. So a steady or falling wind costs at most one sample a second, and one that rises or flickers costs more.
-- A skipped speed uses up no sample number and is never sent. A line that isn't a speed is still logged, and counts as a lost sample.
+- A skipped speed uses up no sample number and is never sent. But if it's read 0.05 seconds or more after the meter last sent anything, it sends one more copy of the last sample, unchanged, in case that was lost. A copy isn't a new sample, and begins no new second.
+- A line that isn't a speed is still logged, and counts as a lost sample. The first speed after it is never skipped, so the gap shows at once. That's an exception to one sample a second.
 
 ## What crews see
 | Line | The wind that it gives |
@@ -122,9 +123,10 @@ Proved of the record's entries (src/holds.stet), for any verdicts:
 - While the server runs, it queues the entry for each stop and resume that it announces, before it receives anything more. The loop that decides never touches a file.
 
 Proved of the meter (src/meter), for any lines at any times:
-- A speed is only skipped with `--thin`, and then only within a second of a sample that's at least as strong. So thinning hides no gust and no break in the calm, provided that sample arrives. If it's lost, work only stops with the next sample, which can be two seconds later.
-- The rule for `--thin` lets through at most one speed a second, unless the wind rises. That the meter applies it to every speed is only tested.
+- A speed is only skipped with `--thin`, and then only within a second of a sample that's at least as strong, with no unreadable line since. So thinning hides no gust and no break in the calm, provided that some copy of that sample arrives.
+- The rule for `--thin` lets through at most one speed a second, unless the wind rises or a line is unreadable. That the meter applies it to every speed is only tested.
 - A skipped speed uses up no sample number, and every other line uses one. A speed that isn't skipped is sent twice, under that number, before the next line is taken.
+- A skipped speed sends the last sample once more, unchanged, if the meter has sent nothing for 0.05 seconds. Otherwise it sends nothing.
 
 Proved of the code around those decisions:
 - The server and the listener each decide on a message before they take the next, and neither starts its memory afresh while it runs. The server decides by the speeds in its options.

@@ -1,7 +1,7 @@
 #!/usr/bin/env python3
 """Runs the built programs on real sockets, for what a simulation can't show: a real broadcast,
 floods, a log that nobody reads, and that the README's formats are enough to talk to them."""
-import contextlib, fcntl, hmac, os, re, socket, struct, subprocess, threading, time
+import contextlib, fcntl, hmac, itertools, os, re, socket, struct, subprocess, threading, time
 
 KEY = b"the-key-of-the-test-site"
 PORT = int(os.environ["PORT"])
@@ -98,9 +98,12 @@ def thin_a_torrent():
         with contextlib.suppress(socket.timeout):
             while True:
                 samples.append(struct.unpack(">4xQ8xI32x", tap.recv(100)))
-    steady = len(samples) // 2 - 1
+    groups = [(sample, len(list(same))) for sample, same in itertools.groupby(samples)]
+    steady = len(groups) - 1
     assert 1 <= steady <= 1 + seconds
-    assert samples[::2] == samples[1::2] == list(enumerate([420] * steady + [1500], start=1))
+    assert [sample for sample, _ in groups] == list(enumerate([420] * steady + [1500], start=1))
+    assert all(count >= 2 for _, count in groups) and groups[-1][1] == 2
+    assert len(samples) - 2 * len(groups) <= seconds / 0.05
 
 
 def main():

@@ -10,6 +10,13 @@ import ./thinner { Thinner }
 // One lost sample costs the crews ten minutes, and a repeat costs nothing.
 const copies = 2
 
+// A skipped speed sends the last sample again if nothing has been sent for this long, since that
+// sample may have been a gust that was lost.
+const repeat_interval = 50ms
+
+// `at` is when the send ended, so that sends which stall can't keep the meter from its input.
+data LastSend { message: List<u8>, at: MonotonicTime }
+
 // Reads a speed from each line of standard input, and sends it as a sample that's dated now.
 data Options is cli.Cli {
   to: settings.Peer,  // the server's address
@@ -43,32 +50,60 @@ fn main() {
   }
 
   var sender = Sender.open([to], site_key.from_env()), number = u64(0)
-  var thinner = Thinner.new(), line_number = 0
+  var thinner = Thinner.new(), line_number = 0, last_send: LastSend? = none
   io.each_stdin_line(line => {
     // A skipped speed uses up no number, and any other line uses one.
     claim number == old number + (if Thinner.admit returned false { 0 } else { 1 })
 
-    // Every other speed is sent twice, under that number, before the next line is read.
-    claim if parse_speed returned some(_) and not Thinner.admit returned false {
-      Sender.send.calls.size == 2
-    } else {
-      Sender.send never called
-    }
+    // The thinner hears of each line that isn't a speed, and of no other as lost.
+    claim (Thinner.lose_line called) == (parse_speed returned none)
+
+    // A speed that isn't skipped is sent twice, under that number, before the next line is read. A
+    // skipped one sends one datagram, if nothing has been sent for 0.05 seconds.
+    claim Sender.send.calls.size
+      == if parse_speed returned none {
+        0
+      } else if last Thinner.admit(_, _, now) returned false {
+        if old last_send is some(sent) and now - sent.at >= 50ms { 1 } else { 0 }
+      } else {
+        2
+      }
 
     claim before Sender.send(_, message) {
-      (last parse_speed returned some(speed))
-        and (last Clock.now returned taken)
-        and message == sample.encode(Sample { number: old number + 1, taken, speed })
+      if Thinner.admit returned false {
+        old last_send is some(sent) and message == sent.message
+      } else {
+        (last parse_speed returned some(speed))
+          and (last Clock.now returned taken)
+          and message == sample.encode(Sample { number: old number + 1, taken, speed })
+      }
     }
 
-    line_number += 1
-    reading = parse_speed(line)
-    if thin and reading is some(speed) and not thinner.admit(speed, Clock.monotonic()) { return }
+    // So that's a copy of the last sample.
+    claim if Sender.send never called { last_send == old last_send }
+    claim every Sender.send(_, message) returned _ {
+      last_send is some(sent) and sent.message == message
+    }
 
-    // An unreadable line uses up a number too, so the server sees it as a gap.
-    number += 1
-    speed = reading else return Log.line("line {line_number} isn't a speed")
-    message = sample.encode(Sample { number, taken: Clock.now(), speed })
-    for _ in 0..copies { sender.send(message) }
+    claim Sender.send never called or (last Clock.monotonic returned at and last_send?.at == at)
+
+    line_number += 1
+    speed = parse_speed(line) else {
+      // It uses up a number too, so the server sees it as a gap.
+      number += 1
+      thinner.lose_line()
+      return Log.line("line {line_number} isn't a speed")
+    }
+
+    now = Clock.monotonic()
+    if not thin or thinner.admit(speed, now) {
+      number += 1
+      message = sample.encode(Sample { number, taken: Clock.now(), speed })
+      for _ in 0..copies { sender.send(message) }
+      last_send = LastSend { message, at: Clock.monotonic() }
+    } else if edit last_send is some(sent) and now - sent.at >= repeat_interval {
+      sender.send(sent.message)
+      sent.at = Clock.monotonic()
+    }
   })
 }

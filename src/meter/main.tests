@@ -72,6 +72,11 @@ fn repeated(text: Str, period: Duration, count: Size) -> List<Line> {
   List.filled_by(count, i => (period * i, copy text))
 }
 
+// The times of `repeated`'s lines, less those on a whole second.
+fn between_seconds(period: Duration, count: Size) -> List<Duration> {
+  List.filled_by(count, i => period * i).filter(time => time.ms() % 1000 != 0)
+}
+
 // A scene keeps time in whole milliseconds.
 fn date() -> Moment { Moment.from_ms(checkpoint().at) }
 
@@ -149,7 +154,11 @@ fn expect_samples(
 }
 
 test "--thin sends a steady wind once a second, and nothing more when the input ends" {
-  expect_samples(repeated("4.2", 100ms, 30), ["1: 4.20 at 0", "2: 4.20 at 1", "3: 4.20 at 2"])
+  expect_samples(
+    repeated("4.2", 100ms, 30),
+    ["1: 4.20 at 0", "2: 4.20 at 1", "3: 4.20 at 2"],
+    copies: between_seconds(100ms, 30),
+  )
 }
 
 test "without --thin, every speed is sent" {
@@ -161,6 +170,7 @@ test "--thin skips a falling wind, and rounds up what it sends" {
   expect_samples(
     [(0s, "8"), (250ms, "7.5"), (500ms, "7"), (750ms, "6.5"), (1s, "6.001")],
     ["1: 8.00 at 0", "2: 6.01 at 1"],
+    copies: [250ms, 500ms, 750ms],
   )
 }
 
@@ -168,6 +178,7 @@ test "the second runs from the last sample sent" {
   expect_samples(
     [(0s, "5"), (999ms, "5"), (1.5s, "5"), (2.25s, "5"), (2.5s, "5")],
     ["1: 5.00 at 0", "2: 5.00 at 1.5", "3: 5.00 at 2.5"],
+    copies: [999ms, 2.25s],
   )
 }
 
@@ -175,6 +186,7 @@ test "the log counts the skipped lines, and the samples' numbers don't" {
   expect_samples(
     repeated("4", 250ms, 4) + [(1.25s, "ERR"), (1.5s, "4")],
     ["1: 4.00 at 0", "3: 4.00 at 1.5"],
+    copies: [250ms, 500ms, 750ms],
     log: "line 5 isn't a speed\n",
   )
 }
@@ -182,7 +194,8 @@ test "the log counts the skipped lines, and the samples' numbers don't" {
 test "an unreadable line within the second still leaves a gap" {
   expect_samples(
     [(0s, "4"), (250ms, "ERR"), (500ms, "4"), (1s, "4")],
-    ["1: 4.00 at 0", "3: 4.00 at 1"],
+    ["1: 4.00 at 0", "3: 4.00 at 0.5"],
+    copies: [1s],
     log: "line 2 isn't a speed\n",
   )
 }
@@ -191,6 +204,7 @@ test "a stronger speed is sent at once, and begins a new second" {
   expect_samples(
     [(0s, "4"), (100ms, "16"), (100ms, "18"), (200ms, "4"), (300ms, "17"), (1s, "4"), (1.1s, "4")],
     ["1: 4.00 at 0", "2: 16.00 at 0.1", "3: 18.00 at 0.1", "4: 4.00 at 1.1"],
+    copies: [200ms, 300ms, 1s],
   )
 }
 
@@ -215,6 +229,7 @@ test "a speed is only stronger if its sample would be" {
   expect_samples(
     [(0s, "9.991"), (100ms, "10"), (200ms, "10.001")],
     ["1: 10.00 at 0", "2: 10.01 at 0.2"],
+    copies: [100ms],
   )
 }
 
@@ -233,24 +248,35 @@ test "a jump in the date doesn't alter the second" {
     }
 
     expect Tap.since(began).map(sent => sent.words())
-      == List<Text>.filled(2, "1: 4.20 at 0") + List<Text>.filled(2, second_sample)
+      == List<Text>.filled(5, "1: 4.20 at 0") + List<Text>.filled(5, second_sample)
   })
 }
 
 test "ten calm minutes end on sample 601" {
-  expect_samples(repeated("4.2", 250ms, 2401), List.filled_by(601, i => "{i + 1}: 4.20 at {i}"))
+  expect_samples(
+    repeated("4.2", 250ms, 2401),
+    List.filled_by(601, i => "{i + 1}: 4.20 at {i}"),
+    copies: between_seconds(250ms, 2401),
+  )
 }
 
-// Both are coarse, so that equal speeds and waits of exactly a second are common.
-type Quarters = Int where 0 <= it <= 5
+// Both are coarse, so that equal speeds and waits of exactly 0.05 seconds or a second are common.
+type Pause = quarters(Few) | fortieths(Few)
+type Few = Int where 0 <= it <= 5
 type Wind = Int where 0 <= it <= 3
 
-test "any input gives the samples and the log of a plain model" (steps: List<(Quarters, Wind?)>) {
+test "any input gives the samples, the copies and the log of a plain model" (
+  steps: List<(Pause, Wind?)>,
+) {
   thin = each(true, false)
-  var lines = List<Line>(), samples = List<Text>(), log = ""
+  var lines = List<Line>(), samples = List<Text>(), repeats = List<Duration>(), log = ""
   var time = 0s, sent = List<(Duration, Wind)>(), unreadable = 0
-  for i, (quarters, reading) in steps {
-    time += 250ms * quarters
+  for i, (pause, reading) in steps {
+    time += match pause {
+      :quarters(count) => 250ms * count
+      :fortieths(count) => 25ms * count
+    }
+
     wind = reading else {
       lines.push((time, "ERR"))
       log.add("line {i + 1} isn't a speed\n")
@@ -259,13 +285,20 @@ test "any input gives the samples and the log of a plain model" (steps: List<(Qu
     }
 
     lines.push((time, "{wind}"))
-    if not thin or sent.all(((then, speed)) => time - then >= 1s or speed < wind) {
+    is_skipped = thin
+      and sent.last() is some((then, speed))
+      and time - then < 1s
+      and wind <= speed
+      and steps[i - 1].1 is not none
+    if not is_skipped {
       sent.push((time, wind))
-      samples.push("{sent.size + unreadable}: {wind}.00 at {time.float_seconds()}")
+      samples.push("{sent.size + unreadable}: {wind}.00 at {F64(time.ms()) / 1000.0}")
+    } else if (sent.map(send => send.0) + repeats).all(then => time - then >= 50ms) {
+      repeats.push(time)
     }
   }
 
-  expect_samples(lines, samples, [], log, if thin { "--thin" } else { "" })
+  expect_samples(lines, samples, repeats, log, if thin { "--thin" } else { "" })
 }
 
 type Ticks = Int where 1 <= it <= 12
