@@ -1,7 +1,7 @@
 #!/usr/bin/env python3
 """Runs the built programs on real sockets, for what a simulation can't show: a real broadcast,
-floods, a log that nobody reads, and that the README's formats are enough to talk to them."""
-import contextlib, fcntl, hmac, itertools, os, re, socket, struct, subprocess, threading, time
+floods, a log that nobody reads, a terminal, and that the README's formats are enough to talk to them."""
+import contextlib, fcntl, hmac, itertools, os, pty, re, socket, struct, subprocess, threading, time, tty
 
 KEY = b"the-key-of-the-test-site"
 PORT = int(os.environ["PORT"])
@@ -12,9 +12,9 @@ FIGURES = {NO_SAMPLES: ">", WINDY: ">I", SETTLING: ">IH"}
 children = []
 
 
-def start(program, *arguments, log=None):
+def start(program, *arguments, log=None, source=subprocess.PIPE):
     child = subprocess.Popen([program, *arguments], env={**os.environ, "WIND_KEY": KEY.decode()},
-                             stdin=subprocess.PIPE, stdout=subprocess.PIPE, stderr=log,
+                             stdin=source, stdout=subprocess.PIPE, stderr=log,
                              text=True, bufsize=1)
     children.append(child)
     return child
@@ -106,6 +106,24 @@ def thin_a_torrent():
     assert len(samples) - 2 * len(groups) <= seconds / 0.05
 
 
+def read_a_terminal(is_raw, ending):
+    """A terminal stands in for a serial port. Each line is sent at once, and none is logged."""
+    anemometer, port = pty.openpty()
+    if is_raw:
+        tty.setraw(port)
+    with socket.socket(socket.AF_INET, socket.SOCK_DGRAM) as tap:
+        tap.bind(TAP)
+        tap.settimeout(10)
+        meter = start(os.environ["BIN"] + "/meter", "--to", text(TAP), log=subprocess.PIPE, source=port)
+        for number in 1, 2, 3:
+            os.write(anemometer, b"4.2" + ending)
+            for _ in range(2):
+                assert struct.unpack(">4xQ8xI32x", tap.recv(100)) == (number, 420), (is_raw, ending)
+            time.sleep(0.1)
+    meter.terminate()
+    assert meter.stderr.read() == ""
+
+
 def main():
     tap = socket.socket(socket.AF_INET, socket.SOCK_DGRAM)
     tap.bind(TAP)
@@ -179,6 +197,8 @@ def main():
 
 try:
     thin_a_torrent()
+    for is_raw, ending in itertools.product((False, True), (b"\r\n", b"\r", b"\n")):
+        read_a_terminal(is_raw, ending)
     main()
 finally:
     for child in children:

@@ -1,4 +1,5 @@
 import net
+import sim
 import server/scenarios {
   checkpoint, move_clock, run_command, start_command, udp_listen_at, wait, write_bytes,
 }
@@ -113,7 +114,7 @@ TappedUdp is Udp {
 
 // Gives a meter each line at its time and then ends its input. It has to exit with 0. Returns what
 // it sent, and its log.
-fn run_meter(lines: [Line], option: Str) -> (List<Sent>, Text) {
+fn run_meter(lines: [Line], option: Str, ending: Str = "\n") -> (List<Sent>, Text) {
   var sends = List<Sent>(), log = ""
   scenarios.run(main, autostart: false, () => {
     udp_listen_at("server", 9000)
@@ -122,7 +123,7 @@ fn run_meter(lines: [Line], option: Str) -> (List<Sent>, Text) {
     began = date()
     for (time, text) in lines {
       wait(began + time - date())
-      meter.type_text("{text}\n")
+      meter.type_text("{text}{ending}")
     }
 
     meter.close_input()
@@ -141,8 +142,9 @@ fn expect_samples(
   copies: [Duration] = [],
   log: Str = "",
   option: Str = "--thin",
+  ending: Str = "\n",
 ) {
-  (sends, logged) = run_meter(lines, option)
+  (sends, logged) = run_meter(lines, option, ending)
   expect logged == log
   groups = sends.chunks_by(sent => (sent.number, sent.speed, sent.dated)).list()
   expect groups.map(group => group[0].words()) == samples
@@ -327,4 +329,45 @@ test "each speed is answered by a datagram that's no weaker, and under 0.05 seco
         and sent.dated > unreadable_at
     })
   }
+}
+
+// ## Line endings
+
+// As `expect_samples`, without --thin, for pieces of input that have their own endings.
+fn expect_from_pieces(pieces: [Line], samples: [Text], log: Str = "") {
+  sim.set_max_delay(0ms)  // Or the end of the input would be read 2 ms after the last piece.
+  expect_samples(pieces, samples, log: log, option: "", ending: "")
+}
+
+test "CR, LF and CR LF each end a line, and a prompt empty line is part of the ending" {
+  expect_from_pieces(
+    [
+      (0s, "4.2\r"),
+      (1s, "5\r\n"),
+      (2s, "6\n"),
+      (2.01s, "\n"),
+      (3s, "7\n"),
+      (3.1s, "\n"),
+      (4s, "8\n"),
+    ],
+    ["1: 4.20 at 0", "2: 5.00 at 1", "3: 6.00 at 2", "4: 7.00 at 3", "6: 8.00 at 4"],
+    log: "line 5 isn't a speed\n",
+  )
+}
+
+test "a terminal's doubled endings cost --thin no numbers" {
+  expect_samples(
+    repeated("4.2", 100ms, 30),
+    ["1: 4.20 at 0", "2: 4.20 at 1", "3: 4.20 at 2"],
+    copies: between_seconds(100ms, 30),
+    ending: "\n\n",
+  )
+}
+
+test "a byte-order mark is dropped at the start only, and the last line needs no ending" {
+  expect_from_pieces(
+    [(0s, "\u{feff}4\n"), (1s, "\u{feff}5\n"), (2s, "6")],
+    ["1: 4.00 at 0", "3: 6.00 at 2"],
+    log: "line 2 isn't a speed\n",
+  )
 }
