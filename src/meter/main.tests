@@ -371,3 +371,47 @@ test "a byte-order mark is dropped at the start only, and the last line needs no
     log: "line 2 isn't a speed\n",
   )
 }
+
+table Symbol | byte: u8 {
+  digit      | '1'
+  blank      | ' '
+  cr         | '\r'
+  lf         | '\n'
+}
+
+test "any bytes, in any pieces, give the lines of a plain model" (
+  steps: List<(Few, List<Symbol>)>,
+) {
+  var pieces = List<Line>(), input = List<(Duration, u8)>(), time = 0s
+  for (pause, symbols) in steps {
+    time += 25ms * pause
+    pieces.push((time, symbols.map(symbol => symbol.byte).utf8_lossy()))
+    input += symbols.map(symbol => (time, symbol.byte))
+  }
+
+  var lines = List<Line>(), text = ""
+  for i, (read_at, byte) in input {
+    if byte is '1' | ' ' {
+      text.push(byte)
+    } else if not (byte == '\n' and i > 0 and input[i - 1].1 == '\r') {
+      lines.push((read_at, replace(edit text, "")))
+    }
+  }
+
+  if text != "" { lines.push((time, text)) }
+
+  var samples = List<Text>(), log = "", number = 0
+  for i, (read_at, line) in lines {
+    if line == "" and i > 0 and lines[i - 1].1 != "" and read_at - lines[i - 1].0 < 50ms {
+      continue
+    }
+
+    number += 1
+    match parse_speed(line) {
+      some(speed) => samples.push("{number}: {speed} at {F64(read_at.ms()) / 1000.0}")
+      none => log.add("line {number} isn't a speed\n")
+    }
+  }
+
+  expect_from_pieces(pieces, samples, log)
+}
