@@ -6,7 +6,7 @@ None.
 ## Rules that must always hold
 1. One gust at or above the stop speed stops work at once.
 2. Nobody is told to resume until the wind has been calm for ten unbroken minutes.
-3. Missing samples never count as calm. A gap or a server restart stops work, and the ten minutes begin again.
+3. Missing samples never count as calm. A gap or a server restart stops work, and the ten minutes begin again. The owner accepts one exception, for the empty line that README.md counts as part of a line's ending.
 4. A listener shows stop when it starts, and whenever beacons go missing.
 5. A delayed or repeated resume never overrides a newer stop.
 6. After ten calm minutes work does resume, and it goes on until there's a reason to stop.
@@ -40,9 +40,10 @@ None.
 - A listener whose display is paused or full can take about ten seconds to end after one of those signals, where SIGHUP takes about two.
 - A server or a listener whose output has failed or closed may end with 101 or by SIGPIPE after SIGTERM, rather than with 0.
 - A server doesn't start if it can't read or save its state file. If the file is missing, it numbers its run from the date.
+- An LF that comes straight after a CR is part of that ending, however long after it's read. A line of spaces isn't empty, so it's always a lost sample.
 - The meter rounds speeds up to two places, and sends one that's too large for a sample as the largest. A line that isn't a speed is logged, and counts as a lost sample.
 - With `--thin`, the meter skips a speed that's read less than a second after the last sample sent, unless it's stronger than that sample once both are rounded, or is the first speed after a line that isn't one. Every sample begins a new second, and jumps in the date don't alter it.
-- A skipped speed uses up no sample number, isn't logged, and is never sent later. A line number in the log counts every line of the input.
+- A skipped speed uses up no sample number, isn't logged, and is never sent later. A line number in the log counts the skipped speeds too.
 - With `--thin`, a line that isn't a speed still counts as a lost sample, even within the second. It sends nothing, so the server sees the gap with the next speed.
 - With `--thin`, a sample that's lost, or whose send fails, still begins a second. The 0.05 seconds before a copy run from the end of the last send, even if it failed.
 - The 3 seconds of silence run from the last sample, and not from a speed that was skipped after it, or from a second copy.

@@ -33,6 +33,16 @@ On a real site:
 - A signal that would end the server or a listener makes it say stop first. These can't be caught, and still leave no last stop and no `ended`: SIGKILL, SIGABRT, SIGBUS, SIGFPE, SIGILL, SIGSEGV, SIGSYS, SIGTRAP, SIGSTKFLT, and Linux's signals 32 and 33. Nor is there one when SIGSTOP, SIGTSTP (Ctrl-Z), SIGTTIN or SIGTTOU suspends a program.
 - A listener that's killed in that way, or is suspended or hung, can't say stop. If its lines cease, treat that as stop. Do the same for a line that's dated more than a few seconds ago, since a display that falls behind is given the old lines first.
 
+## A serial anemometer
+The meter reads standard input, so set the port to the anemometer's speed, and give it that:
+
+    stty -F /dev/ttyUSB0 9600 raw -echo clocal
+    out/meter --to 192.168.1.10:9000 < /dev/ttyUSB0
+
+- CR, LF and CR LF each end one line, whatever the input is. A line that ends in CR is taken at once.
+- One empty line that's read less than 0.05 seconds after a line that wasn't empty is part of that line's ending, since a terminal that isn't raw turns CR LF into two LFs. It isn't logged or numbered, and sends nothing. Any other empty line is a lost sample.
+- So if an anemometer marks a missing sample with an empty line that comes as promptly as that, the meter hides it, and it leaves no gap.
+
 ## A fast anemometer
 One lost sample begins the ten minutes again, so ten samples a second are ten times the risk. Give the meter `--thin` to bring that down. The option is for an anemometer that prints at least once a second.
 
@@ -150,8 +160,9 @@ Only tested:
 - That each signal which can be caught ends the server and the listener, and doesn't cancel the server's last stop. That the listener prints one then, and when it fails.
 - That the server saves and uses its run's number, so that runs rise through crashes and power cuts.
 - The signature check itself, and that a message which passes it is handed on.
+- How the meter splits its input into lines, which is compared with a plain model.
 - How the meter reads a line as a speed, that it never rounds one down, and what it logs.
 
-The rules take the time as an argument, and the programs run unchanged on a simulated clock and network. test/real_sockets.py tries the built programs with a real broadcast, floods, a log that nobody reads and two million lines to thin, test/signals.py sends them real signals, and slow/ten_minutes.sh waits out the real ten minutes. Stalled and refused sockets and failing disks are only simulated, and a sleep is only tried as a jump in the date.
+The rules take the time as an argument, and the programs run unchanged on a simulated clock and network. test/real_sockets.py tries the built programs with a real broadcast, floods, a log that nobody reads, a terminal in place of a serial port and two million lines to thin, test/signals.py sends them real signals, and slow/ten_minutes.sh waits out the real ten minutes. Stalled and refused sockets and failing disks are only simulated, and a sleep is only tried as a jump in the date.
 
 Three things rest on assumptions. A log that goes to a file on a stalled disk can still hold up the server, so send it to a pipe. A listener can't order a resume against a stop that it never heard, so there it relies on the dates: it can show resume for up to 5 seconds after that stop, plus however far its clock is behind the server's. And the signatures use a library that no cryptographer has reviewed.

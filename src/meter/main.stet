@@ -1,10 +1,10 @@
 // Connects an anemometer that prints its speeds to the server.
 import cli
-import io
 import settings
 import /share/link { Sender }
 import /share/sample { Hundredths, Sample, Speed }
 import /share/site_key
+import ./lines
 import ./thinner { Thinner }
 
 // One lost sample costs the crews ten minutes, and a repeat costs nothing.
@@ -51,7 +51,7 @@ fn main() {
 
   var sender = Sender.open([to], site_key.from_env()), number = u64(0)
   var thinner = Thinner.new(), line_number = 0, last_send: LastSend? = none
-  io.each_stdin_line(line => {
+  lines.each_from_stdin(line => {
     // A skipped speed uses up no number, and any other line uses one.
     claim number == old number + (if Thinner.admit returned false { 0 } else { 1 })
 
