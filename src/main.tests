@@ -1,9 +1,10 @@
 // These tests run the real server on a simulated network and clock.
+import io
 import sockets
 import server/scenarios {
-  DiskFault, checkpoint, kill, move_clock, power_loss, read_file, remove_file, run_command,
-  send_sigterm, set_disk_fault, start, start_command, udp_connect_to, udp_listen_at, wait,
-  write_bytes, write_file,
+  DiskFault, checkpoint, kill, main_host, move_clock, power_loss, read_file, remove_file,
+  run_command, send_sigterm, set_disk_fault, start, start_command, udp_connect_to, udp_listen_at,
+  wait, write_bytes, write_file,
 }
 import /share/beacon { Beacon, Verdict }
 import /share/endings { each_ending }
@@ -568,6 +569,29 @@ test "a stalled disk neither holds back the last stop nor keeps the server from 
     expect last.verdict == :no_samples and last.sent.ms() - since.at <= 110
     expect since.exit_codes() == [exit_code] and since.was_logged("can't be written to the record")
     set_disk_fault(:ok)
+  })
+}
+
+// Plays another program, which has the lock until the result is dropped.
+fn lock_record(is_shared: Bool) -> io.Lock {
+  main_host().run_function(() => {
+    io.lock("holds.csv", shared: is_shared) catch e { panic("couldn't lock the record: {e}") }
+  })
+}
+
+test "a lock on the record costs no line at shutdown" {
+  with_server("--record holds.csv", () => {
+    var meter = Meter {}
+    meter.settle()
+    wait(100ms)
+    _lock = lock_record(is_shared: each(true, false))
+    meter.send(18)
+    expect next_beacon(1ms)?.verdict == :windy
+    wait(15.5s)
+    expect recorded_events() == ["started", "resumed"]
+    since = checkpoint()
+    send_sigterm()
+    expect since.exit_codes() == [0] and recorded()[2..] == ["gust,18.00,", "ended,18.00,15"]
   })
 }
 
