@@ -595,6 +595,64 @@ test "a lock on the record costs no line at shutdown" {
   })
 }
 
+type LockStep = lock(is_shared: Bool) | unlock | pause(Tenths) | restart
+type Tenths = Int where 1 <= it <= 12
+
+test "whenever locks come and go, the record has each line once, and beacons and exits are on time" (
+  steps: List<LockStep>,
+) {
+  scenarios.run(main, autostart: false, settings: [key_setting], () => {
+    udp_listen_at("crew", 9001)
+    (contents, earlier) = each<(Text, List<Text>)>(("", []), ("{header}\n2027,gu", ["gu"]))
+    write_file("holds.csv", contents)
+    var expected = copy earlier, lock: io.Lock? = none, server: scenarios.HostProcess? = none
+    for step in steps + [:restart] {
+      if server is none {
+        _ = waiting_beacons()
+        server = start_command("{good_arguments} --record holds.csv")
+        expect next_beacon(300ms) is not none
+      }
+
+      match step {
+        :lock(is_shared) => {
+          _ = lock.take()
+          lock = lock_record(is_shared)
+        }
+        :unlock => _ = lock.take()
+        :pause(tenths) => {
+          wait(100ms * tenths)
+          latest = waiting_beacons().last() else next_beacon(610ms)
+          expect latest is some(news) and checkpoint().at - news.sent.ms() <= 610
+        }
+        :restart => if server.take() is some(running) {
+          running.signal(:term)
+          expect running.wait_for_exit(500ms) == 0 and running.stderr() == ""
+          expected += ["started", "ended"]
+          expect recorded_events() == expected
+        }
+      }
+    }
+  })
+}
+
+test "the lines of many holds that waited for a lock are all written, even on a slow disk" {
+  with_server("--record holds.csv", () => {
+    wait(1s)
+    _lock = lock_record(is_shared: true)
+    var meter = Meter {}, expected: List<Text> = ["started"]
+    for _ in 0..10 {
+      meter.settle()
+      meter.send(18)
+      expected += ["resumed", "gust"]
+    }
+
+    set_disk_fault(:slow(50ms))
+    since = checkpoint()
+    send_sigterm()
+    expect since.exit_codes() == [0] and recorded_events() == expected + ["ended"]
+  })
+}
+
 test "a record on a disk that's already stalled can't be opened" {
   scenarios.run(main, autostart: false, settings: [key_setting], () => {
     udp_listen_at("crew", 9001)

@@ -164,11 +164,10 @@ def main():
     # A shutdown sends a last stop, which is told apart from the others by its reason.
     await_verdict(tap, (WINDY, 1500), send_gust)
     with open("holds.csv") as record:
-        fcntl.flock(record, fcntl.LOCK_EX)  # This holds up the last line, but not the last stop.
+        fcntl.flock(record, fcntl.LOCK_EX)  # This costs neither the last stop nor the last line.
         server.terminate()
         await_verdict(tap, (NO_SAMPLES,))
-    assert server.wait(10) == 0
-    with open("holds.csv") as record:
+        assert server.wait(10) == 0
         assert re.fullmatch(r"date,event,wind,seconds\n\S+\.000Z,started,,\n"
                             r"\S+\.000Z,ended,42949672\.95,\d+\n", record.read())
 
