@@ -18,6 +18,7 @@ None.
 12. Without `--thin`, the meter sends every speed.
 13. `--thin` never skips a speed that's stronger than the last sample, since it may be the gust or the break in the calm.
 14. However a listener ends, its last line says stop, if it could still print one.
+15. No lock costs the record a line at shutdown, or delays a beacon.
 
 ## Other rules that a user would notice
 - One lost sample is a gap, since it may have been the gust.
@@ -53,6 +54,7 @@ None.
 - A sample between the two speeds that reveals a gap is recorded as a `gap`. A silence is dated when the server notices it.
 - A server that fails to start adds no line to the record. One that's killed or loses power adds no `ended`, and loses any line that it had yet to write.
 - While the disk is stalled, lines wait in memory, and are then written in order with their own dates. A server that's ending waits one second for them, after its last stop, and drops the rest.
+- Lines that have waited for a lock or the disk are written together, so a write that fails drops them all.
 - A record that's moved or removed while the server runs is begun again, with its header, at the next event.
 - The record has to be a regular file. A pipe or a device counts as one that can't be opened.
 - A record that hasn't opened in five seconds, as on a disk that's already stalled, is one that can't be opened. The server exits with 1, and crews see stop.

@@ -81,6 +81,7 @@ With `--record FILE`, the server adds a line to that file as each event happens.
 - The peak is the strongest sample that arrived during the hold, late or not, and is empty if none came. The length is rounded down, and leaves out jumps in the date and time asleep.
 - If the record can't be opened within 5 seconds, or is the state file, the server exits with 1 before any beacon.
 - Later, a line that can't be written is dropped, and that's logged at most once a minute. On a stalled disk, lines wait their turn. Crews are told on time either way.
+- While another program has a lock (`flock`) on the record, lines wait for it. A server that's ending waits a quarter of a second more, and then adds them all in spite of the lock. So a program that keeps its lock may see the record grow, and shouldn't write an older copy over it.
 - A crash leaves no `ended`, and may lose or cut off the lines that were being written. The next run begins on a new line.
 
 ## Timing
@@ -155,7 +156,7 @@ Only tested:
 - Reading the clocks, and printing a line.
 - That the server and the listener leave out no figures, how those are printed, and that a change in them prints no line early.
 - That `started` and `ended` are queued, and that each entry reaches the record once and in order, on a line of its own.
-- That the task which writes the record holds up no beacon, on a disk that's full, broken or stalled.
+- That the task which writes the record holds up no beacon, on a disk that's full, broken or stalled, or behind a lock. That no lock costs a line at shutdown.
 - That every destination is sent the signed beacon even while others stall, and that neither a send nor a receive waits much over a tenth of a second.
 - That each signal which can be caught ends the server and the listener, and doesn't cancel the server's last stop. That the listener prints one then, and when it fails.
 - That the server saves and uses its run's number, so that runs rise through crashes and power cuts.
