@@ -8,7 +8,7 @@ import server/scenarios {
 }
 import /share/beacon { Beacon, Verdict }
 import /share/endings { each_ending }
-import /share/test_keys { key_setting, opened, signed }
+import /share/test_keys { key_setting, opened, setting_for, signed }
 import /share/troubled_udp { Faults, Trouble, TroubledUdp }
 
 with scenarios, Trouble = Faults {}, Udp = TroubledUdp {}
@@ -341,6 +341,22 @@ test "a key that's missing or short is refused" {
   scenarios.run(main, autostart: false, () => {
     outcome = run_command("{each("", "WIND_KEY=fifteen-letters")} {good_arguments}")
     expect outcome.exit_code == 2 and outcome.stderr.contains("WIND_KEY")
+  })
+}
+
+test "a key that isn't UTF-8 checks samples and signs beacons as it was given" {
+  key = concat(["Baustelle-M", [0xfc], "nchen-Kran"])
+  scenarios.run(main, autostart: false, () => {
+    udp_listen_at("meter", 9002)
+    udp_listen_at("crew", 9001)
+    _ = start_command("{setting_for(key)} {good_arguments}")
+    wait(100ms)
+    udp_connect_to("meter", 8090)
+    _ = write_bytes("crew", [], 1ms)
+    gust = Sample { number: 1, taken: Moment.from_ms(checkpoint().at), speed: 20 }
+    _ = write_bytes("meter", signed(sample.encode(gust), by: key), 1ms)
+    datagram = write_bytes("crew", [], 1s).bytes()
+    expect datagram[28] == 2 and datagram == signed(datagram[..33], by: key)
   })
 }
 

@@ -1,7 +1,7 @@
 // These tests run all three programs together, each on its own simulated machine.
 import tasks
 import server/scenarios { HostProcess, heal_network, host, main_host, partition, read_file, wait }
-import /share/test_keys { key_setting }
+import /share/test_keys { key_setting, setting_for }
 import ./listener/main as listener
 import ./main as server
 import ./meter/main as meter
@@ -79,6 +79,25 @@ test "a gust stops every crew at once, until ten calm minutes have passed" {
     wait(20ms)
     expect site.working_crews() == 0
     site.settle()
+  })
+}
+
+test "each program counts a key by its own bytes" {
+  (program, arguments) = each(
+    ("main", "--listen :8090 --to 127.0.0.1:9001 --stop 15 --calm 10 --state run"),
+    ("listener", "--listen :9001"),
+    ("meter", "--to 127.0.0.1:8090"),
+  )
+  scenarios.run(server.main, autostart: false, other_programs: run_program, () => {
+    size = each<Size>(4, 15, 16)
+    key = List.filled(size, u8(0xff))
+    process = main_host().start_command("{setting_for(key)} {arguments}", program: program)
+    if size < 16 {
+      expect process.wait_for_exit(1s) == 2
+      expect process.stderr().contains("has to be at least 16 bytes")
+    } else {
+      expect process.wait_for_exit(1s) is none
+    }
   })
 }
 

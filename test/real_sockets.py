@@ -3,7 +3,7 @@
 floods, a log that nobody reads, a terminal, and that the README's formats are enough to talk to them."""
 import contextlib, fcntl, hmac, itertools, os, pty, re, socket, struct, subprocess, threading, time, tty
 
-KEY = b"the-key-of-the-test-site"
+KEY = b"Baustelle-M\xfcnchen-Kran"  # It's in Latin-1, since a key needn't be UTF-8.
 PORT = int(os.environ["PORT"])
 BROADCAST = "127.255.255.255"  # It never leaves the loopback interface.
 SERVER, CREW, TAP = ("127.0.0.1", PORT), (BROADCAST, PORT + 1), ("127.0.0.1", PORT + 2)
@@ -13,7 +13,7 @@ children = []
 
 
 def start(program, *arguments, log=None, source=subprocess.PIPE):
-    child = subprocess.Popen([program, *arguments], env={**os.environ, "WIND_KEY": KEY.decode()},
+    child = subprocess.Popen([program, *arguments], env={**os.environb, b"WIND_KEY": KEY},
                              stdin=source, stdout=subprocess.PIPE, stderr=log,
                              text=True, bufsize=1)
     children.append(child)
