@@ -27,6 +27,7 @@ On a real site:
 - Give the server `--listen :9000` and the network's IPv4 broadcast address, as in `--to 192.168.1.255:9001`. Repeat `--to` for more networks or single listeners. Give each listener `--listen :9001`.
 - No other option may be repeated. Each program refuses one that is, by its name, with exit code 2.
 - Give every machine the same `WIND_KEY`, of at least 16 bytes. Anyone who has it can send a resume. Each key is for one anemometer and one server.
+- The key's bytes are used and counted exactly as given, and needn't be UTF-8. Earlier versions misread a key that isn't UTF-8, or that has a character from U+10FE80 to U+10FEFF, so a site with such a key must upgrade the server, the listeners and the meter together.
 - Keep the clocks within a second of each other. If they're over two seconds apart, crews see stop.
 - Keep the `--state` file. It holds one number, which puts beacons in order across restarts.
 - Speeds have two decimal places, in any unit that the samples and both options share. Send a sample about once a second.
