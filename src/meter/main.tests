@@ -43,6 +43,15 @@ test "each line is sent twice, and an unreadable one leaves a gap" {
   })
 }
 
+test "a number that's too large for a float is sent as the largest, unless it's negative" {
+  expect_samples(
+    [(0s, "1e400"), (1s, "-1e400"), (2s, "inf"), (3s, "4.2")],
+    ["1: 42949672.95 at 0", "4: 4.20 at 3"],
+    log: "line 2 isn't a speed\nline 3 isn't a speed\n",
+    option: "",
+  )
+}
+
 test "a sample is dated when its line arrives" {
   scenarios.run(main, autostart: false, () => {
     udp_listen_at("server", 9000)
