@@ -42,7 +42,7 @@ None.
 - A server or a listener whose output has failed or closed may end with 101 or by SIGPIPE after SIGTERM, rather than with 0.
 - A server doesn't start if it can't read or save its state file. If the file is missing, it numbers its run from the date.
 - An LF that comes straight after a CR is part of that ending, however long after it's read. A line of spaces isn't empty, so it's always a lost sample.
-- The meter rounds speeds up to two places, and sends one that's too large for a sample as the largest. A line that isn't a speed is logged, and counts as a lost sample.
+- The meter rounds speeds up to two places, from the nearest 64-bit float, and sends one that's too large for a sample as the largest, even `1e400`. `inf`, `NaN` and negative numbers, however small, aren't speeds. A line that isn't a speed is logged, and counts as a lost sample.
 - With `--thin`, the meter skips a speed that's read less than a second after the last sample sent, unless it's stronger than that sample once both are rounded, or is the first speed after a line that isn't one. Every sample begins a new second, and jumps in the date don't alter it.
 - A skipped speed uses up no sample number, isn't logged, and is never sent later. A line number in the log counts the skipped speeds too.
 - With `--thin`, a line that isn't a speed still counts as a lost sample, even within the second. It sends nothing, so the server sees the gap with the next speed.

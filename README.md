@@ -163,7 +163,7 @@ Only tested:
 - That the server saves and uses its run's number, so that runs rise through crashes and power cuts.
 - The signature check itself, and that a message which passes it is handed on.
 - How the meter splits its input into lines, which is compared with a plain model.
-- How the meter reads a line as a speed, that it never rounds one down, and what it logs.
+- How the meter reads a line as a speed, that it never rounds one down by more than a float's precision, and what it logs.
 
 The rules take the time as an argument, and the programs run unchanged on a simulated clock and network. test/real_sockets.py tries the built programs with a real broadcast, floods, a log that nobody reads, a terminal in place of a serial port and two million lines to thin, test/signals.py sends them real signals, and slow/ten_minutes.sh waits out the real ten minutes. Stalled and refused sockets and failing disks are only simulated, and a sleep is only tried as a jump in the date.
 

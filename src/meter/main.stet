@@ -35,9 +35,18 @@ claim before Thinner.admit(_, speed, now) {
 // Rounds up, so that the wind is never reported as weaker than it is. A reading that's too large
 // for a sample is sent as the largest, which is at or above any stop speed.
 fn parse_speed(line: [u8]) -> Speed? {
-  speed = try line.trim().to_float()
-  if speed < 0.0 { return none }
+  text = try line.trim().utf8()
+  if is_negative(text) { return none }
+  speed = text.parse_float() catch e {
+    if e is :too_large { F64.infinity() } else { return none }
+  }
+
   Speed.of(try Hundredths.from_float(min(speed, 42_949_672.95), :up))
+}
+
+// It goes by the digits, since a float can't tell -1e-400 from -0.
+fn is_negative(number: Str) -> Bool {
+  number.starts_with("-") and number.lower_ascii().cut('e').0.bytes.any(byte => byte is '1'..='9')
 }
 
 // The exit code is 2 for a bad option, and 1 for any other failure.
