@@ -38,7 +38,7 @@ None.
 - A server that's told to shut down, or whose socket has failed, sends a last stop unless it has just sent the same one. A listener prints one, even if it ends because it can't start.
 - SIGTERM and SIGINT shut either down with exit code 0. After any other signal that would end it and that it can catch, it shuts down in the same way, and then ends by that signal. After SIGXCPU, a server now and then exits with 152 instead, which a shell shows alike.
 - SIGUSR1, SIGUSR2, SIGALRM, SIGVTALRM, SIGPROF, SIGIO, SIGPWR and the real-time signals shut either down even if it was started with them ignored. SIGHUP under `nohup` doesn't.
-- A listener whose display is paused or full can take about ten seconds to end after one of those signals, where SIGHUP takes about two.
+- A program that's held up by its output only acts on those signals once it's free. So a listener whose display is paused or full can take about ten seconds to end, where SIGHUP takes about two.
 - A server or a listener whose output has failed or closed may end with 101 or by SIGPIPE after SIGTERM, rather than with 0.
 - A server doesn't start if it can't read or save its state file. If the file is missing, it numbers its run from the date.
 - An LF that comes straight after a CR is part of that ending, however long after it's read. A line of spaces isn't empty, so it's always a lost sample.

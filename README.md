@@ -165,6 +165,6 @@ Only tested:
 - How the meter splits its input into lines, which is compared with a plain model.
 - How the meter reads a line as a speed, that it never rounds one down by more than a float's precision, and what it logs.
 
-The rules take the time as an argument, and the programs run unchanged on a simulated clock and network. test/real_sockets.py tries the built programs with a real broadcast, floods, a log that nobody reads, a terminal in place of a serial port and two million lines to thin, test/signals.py sends them real signals, and slow/ten_minutes.sh waits out the real ten minutes. Stalled and refused sockets and failing disks are only simulated, and a sleep is only tried as a jump in the date.
+The rules take the time as an argument, and the programs run unchanged on a simulated clock and network. test/real_sockets.py tries the built programs with a real broadcast, floods, a log that nobody reads, a terminal in place of a serial port and two million lines to thin, test/signals.py sends them real signals, and slow/ten_minutes.sh waits out the real ten minutes. Stalled and refused sockets and failing disks are only simulated, no real serial port was tried, and a sleep is only tried as a jump in the date.
 
 Three things rest on assumptions. A log that goes to a file on a stalled disk can still hold up the server, so send it to a pipe. A listener can't order a resume against a stop that it never heard, so there it relies on the dates: it can show resume for up to 5 seconds after that stop, plus however far its clock is behind the server's. And the signatures use a library that no cryptographer has reviewed.
