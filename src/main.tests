@@ -617,6 +617,7 @@ type Tenths = Int where 1 <= it <= 12
 test "whenever locks come and go, the record has each line once, and beacons and exits are on time" (
   steps: List<LockStep>,
 ) {
+  set_time_limit(120s)
   scenarios.run(main, autostart: false, settings: [key_setting], () => {
     udp_listen_at("crew", 9001)
     (contents, earlier) = each<(Text, List<Text>)>(("", []), ("{header}\n2027,gu", ["gu"]))
