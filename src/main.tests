@@ -705,3 +705,66 @@ test "whatever fails, the record keeps its lines, joins none, and ends no run tw
     }
   })
 }
+
+test "samples that arrive out of order are one gap" {
+  with_server("--record holds.csv", () => {
+    var meter = Meter {}
+    meter.blow(4.2, 1, 700)
+    expect verdict() == :resume
+    wait(200ms)
+    now = Moment.from_ms(checkpoint().at)
+    for (number, taken) in [(u64(702), now), (u64(701), now - 100ms)] {
+      _ = write_bytes("meter", signed(sample.encode(Sample { number, taken, speed: 4.2 })), 1ms)
+      beacons = more_beacons()
+      expect beacons.last()?.verdict == :settling
+      expect beacons.last()?.figures == beacon.Figures { wind: 4.2, seconds_left: 600 }
+    }
+
+    expect recorded()[2..] == ["gap,,"]
+  })
+}
+
+test "a gust that's played back a day later stops work, and is recorded as it arrives" {
+  with_server("--record holds.csv", () => {
+    var meter = Meter {}
+    meter.blow(4.2, 1, 601)
+    _ = waiting_beacons()
+    wait_until(603.5s)
+    expect verdict() == :resume
+    gust = Sample { number: 7, taken: Moment.from_ms(checkpoint().at) - 24h, speed: 18 }
+    _ = write_bytes("meter", signed(sample.encode(gust)), 1ms)
+    expect next_beacon(1ms)?.verdict == :windy
+    wait(100ms)
+    expect record_lines()[3..] == ["2027-03-01T09:10:03.000Z,gust,18.00,"]
+  })
+}
+
+test "a saved run number that's above the date rises by one at each start" {
+  scenarios.run(main, autostart: false, files: [("run", "9000000000000\n")], () => {
+    udp_listen_at("crew", 9001)
+    for run in [u64(9_000_000_000_001), 9_000_000_000_002] {
+      server = start_command("{key_setting} {good_arguments}")
+      first = next_beacon() else panic("no beacon came")
+      expect first.serial == beacon.Serial { run, number: 1 } and first.verdict == :no_samples
+      expect read_file("run") == "{run}\n"
+      server.signal(:term)
+      expect server.wait_for_exit(1s) == 0
+      _ = waiting_beacons()
+    }
+  })
+}
+
+test "a record that's locked for a whole run gets its header, or an end to a cut-off line" {
+  cut_off = "2027-01-06T08:20:00.000Z,gu"
+  (contents, earlier) =
+    each<(Text, List<Text>)>(("", [header]), ("{header}\n{cut_off}", [header, cut_off]))
+  scenarios.run(main, autostart: false, files: [("holds.csv", contents)], () => {
+    _lock = lock_record(is_shared: each(true, false))
+    server = start_command("{key_setting} {good_arguments} --record holds.csv")
+    wait(2500ms)
+    server.signal(:term)
+    expect server.wait_for_exit(1s) == 0
+    expect record_lines()
+      == earlier + ["2027-03-01T09:00:00.000Z,started,,", "2027-03-01T09:00:02.000Z,ended,,2"]
+  })
+}

@@ -1,7 +1,7 @@
 #!/usr/bin/env python3
 """Runs the built programs on real sockets, for what a simulation can't show: a real broadcast,
 floods, a log that nobody reads, a terminal, and that the README's formats are enough to talk to them."""
-import contextlib, fcntl, hmac, itertools, os, pty, re, socket, struct, subprocess, threading, time, tty
+import contextlib, fcntl, hmac, itertools, os, pty, re, select, socket, struct, subprocess, threading, time, tty
 
 KEY = b"Baustelle-M\xfcnchen-Kran"  # It's in Latin-1, since a key needn't be UTF-8.
 PORT = int(os.environ["PORT"])
@@ -178,6 +178,16 @@ def main():
                         "--stop", "15", "--calm", "10", "--state", "run", "--record", name,
                         log=subprocess.PIPE)
         assert refused.wait(10) == 1 and "different files" in refused.stderr.read()
+
+    # Nor is a named pipe. No beacon is sent.
+    os.mkfifo("pipe")
+    with socket.socket(socket.AF_INET, socket.SOCK_DGRAM) as unused:
+        unused.bind(("127.0.0.1", 0))
+        refused = start(os.environ["PROGRAM"], "--listen", text(SERVER), "--to", text(unused.getsockname()),
+                        "--stop", "15", "--calm", "10", "--state", "run", "--record", "pipe",
+                        log=subprocess.PIPE)
+        assert refused.wait(10) == 1 and "pipe" in refused.stderr.read()
+        assert not select.select([unused], [], [], 0.1)[0]
 
     # Plays a later run of an older server, since a real one would take ten minutes to say resume.
     def send_resume():

@@ -27,10 +27,11 @@ fn datagram(
   number: u64,
   verdict: Verdict,
   figures: Figures? = none,
+  run: u64 = 1,
   key: Str = test_keys.key,
 ) -> List<u8> {
   sent = Moment.from_ms(checkpoint().at)
-  signed(beacon.encode(Beacon { serial: Serial { run: 1, number }, sent, verdict, figures }), key)
+  signed(beacon.encode(Beacon { serial: Serial { run, number }, sent, verdict, figures }), key)
 }
 
 fn send(bytes: [u8]) { _ = write_bytes("server", bytes, 1ms) }
@@ -265,5 +266,43 @@ test "an older server is followed, without figures" {
     send(old_datagram(0, 2))
     expect shown(since).last() == "STOP: the wind is too strong"
     confirm(stopped, "RESUME", number => old_datagram(number, 4))
+  })
+}
+
+test "resumes from an earlier run never override a later run's stop" {
+  with_listener(since => {
+    for number in 0..20 {
+      wait(500ms)
+      send(datagram(u64(number), :resume, run: 5))
+    }
+
+    expect shown(since).last() == "RESUME"
+    stopped = checkpoint()
+    send(datagram(1, :no_samples, run: 6))
+    expect shown(stopped) == ["STOP: wind samples are missing"]
+
+    var later = stopped
+    for beacons in 1..=30 {
+      wait(500ms)
+      if beacons == 8 { later = checkpoint() }
+      send(datagram(u64(20 + beacons), :resume, run: 5))
+    }
+
+    expect shown(stopped).all(line => line.starts_with("STOP"))
+    expect shown(later).size >= 10
+    expect shown(later)
+      .all(line => line == "STOP: the beacons are out of date, or a clock is wrong")
+  })
+}
+
+test "the help doesn't say stop, but a missing option does" {
+  scenarios.run(main, autostart: false, settings: [key_setting], () => {
+    help = scenarios.run_command("--help")
+    expect help.exit_code == 0 and help.stdout.contains("--listen")
+    expect not help.stdout.contains("STOP")
+
+    refused = scenarios.run_command("")
+    expect refused.exit_code == 2 and refused.stderr.contains("--listen is needed")
+    expect refused.stdout.ends_with(" STOP: the listener has ended\n")
   })
 }

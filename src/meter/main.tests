@@ -66,6 +66,23 @@ test "a number that's too large for a float is sent as the largest, unless it's 
   )
 }
 
+test "a speed may have a sign, spaces or an exponent, but no comma" {
+  expect_samples(
+    [(0s, "-0"), (1s, "+4.2"), (2s, "18,5"), (3s, " 7 "), (4s, "1e1")],
+    ["1: 0.00 at 0", "2: 4.20 at 1", "4: 7.00 at 3", "5: 10.00 at 4"],
+    log: "line 3 isn't a speed\n",
+    option: "",
+  )
+}
+
+test "a server that's given by name is refused" {
+  scenarios.run(main, autostart: false, () => {
+    outcome = run_command("{key_setting} --to crane:9000")
+    expect outcome.exit_code == 2
+    expect outcome.stderr.contains("--to: has to be an IPv4 address and a port")
+  })
+}
+
 test "a sample is dated when its line arrives" {
   scenarios.run(main, autostart: false, () => {
     udp_listen_at("server", 9000)
