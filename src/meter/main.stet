@@ -2,9 +2,10 @@
 import cli
 import settings
 import /share/link { Sender }
-import /share/sample { Hundredths, Sample, Speed }
+import /share/sample { Sample, Speed }
 import /share/site_key
 import ./lines
+import ./speeds { parse_speed }
 import ./thinner { Thinner }
 
 // One lost sample costs the crews ten minutes, and a repeat costs nothing.
@@ -30,23 +31,6 @@ claim before Thinner.admit(_, speed, now) {
   (last cli.read<Options>(_, _, _, _, _) returned options and options.thin)
     and (last parse_speed returned some(parsed) and parsed == speed)
     and (last Clock.monotonic returned time and time == now)
-}
-
-// Rounds up, so that the wind is never reported as weaker than it is. A reading that's too large
-// for a sample is sent as the largest, which is at or above any stop speed.
-fn parse_speed(line: [u8]) -> Speed? {
-  text = try line.trim().utf8()
-  if is_negative(text) { return none }
-  speed = text.parse_float() catch e {
-    if e is :too_large { F64.infinity() } else { return none }
-  }
-
-  Speed.of(try Hundredths.from_float(min(speed, 42_949_672.95), :up))
-}
-
-// It goes by the digits, since a float can't tell -1e-400 from -0.
-fn is_negative(number: Str) -> Bool {
-  number.starts_with("-") and number.lower_ascii().cut('e').0.bytes.any(byte => byte is '1'..='9')
 }
 
 // The exit code is 2 for a bad option, and 1 for any other failure.
