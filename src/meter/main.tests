@@ -3,7 +3,9 @@ import sim
 import server/scenarios {
   checkpoint, move_clock, run_command, start_command, udp_listen_at, wait, write_bytes,
 }
+import /share/sample { Sample, Speed }
 import /share/test_keys { key_setting, opened }
+import ./speeds { parse_speed }
 
 with scenarios, Tap = Datagrams {}, Udp = TappedUdp {}
 
