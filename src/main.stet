@@ -16,6 +16,7 @@ import ./holds { Entry, Tracker }
 import ./monitor { Limits, Monitor }
 import ./record { Backlog }
 import ./runs
+import ./startup
 
 type Destinations = List<settings.Peer> where it.size > 0, "is needed"
 
@@ -158,14 +159,7 @@ fn main() {
     cli.read<Options>("wind-server", reject_repeats: true)
   key = site_key.from_env()
   var sender = Sender.open(to, key)
-
-  // The files are compared twice, since saving the state may create it, or break a link to it.
-  if record_file is some(file) { record.check_apart(file.path(), state.path()) }
-  run = runs.begin(state.path())
-  if record_file is some(file) {
-    record.check_apart(file.path(), state.path())
-    record.check_opens(file.path())
-  }
+  run = startup.prepare_files(state, record_file)
 
   _serving = serving.begin()
   var receiver = Receiver.open(listen, key)

@@ -2,7 +2,6 @@
 // disk.
 import cli
 import cores
-import error
 import io
 import tasks
 import unix { FileControl }
@@ -11,9 +10,6 @@ import /share/warnings { Warnings }
 import ./holds { Entry }
 
 const header = "date,event,wind,seconds\n"
-
-// No beacon is sent until the record has opened, so a stalled disk mustn't hang the start.
-const open_timeout = 5s
 
 // How long a server that's ending waits for the disk. It has to fit in a shutdown's grace.
 const close_timeout = 1s
@@ -46,29 +42,6 @@ pub fn Unwritten.close(edit self) {
 }
 
 pub fn Unwritten.is_closed(self) -> Bool { not @is_open }
-
-// A line in the state file would keep the server from ever starting again.
-pub fn check_apart(file: Path, state: Path) {
-  if at_startup(file, () => io.is_same_file(file, state)) {
-    fail error.other("--record and --state have to be different files")
-  }
-}
-
-// Creates the record if it's missing, and fails if it can't be opened.
-pub fn check_opens(file: Path) {
-  at_startup(file, () => {
-    // Another program's lock only makes the lines wait, and mustn't keep the server from starting.
-    _ = io.open_appender(file, wait: 0s) catch e {
-      if e.reason is not :busy { fail e }
-    }
-  })
-}
-
-fn at_startup<R: Owned>(file: Path, work: concurrent fn() -> R fails io.Error) -> R {
-  tasks.limit_waits(open_timeout, () => cores.without_blocking(work)) catch cores.Interrupted(_) {
-    fail error.other("{file.display()} took too long to open")
-  }
-}
 
 // Runs `serve`, and meanwhile writes what it adds to the backlog to `file`, if there is one.
 pub fn keep<E>(file: cli.File?, serve: fn() fails E) fails E {
