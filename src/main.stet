@@ -14,7 +14,8 @@ import /share/warnings { Warnings }
 import ./announcer { Announcer }
 import ./holds { Entry, Tracker }
 import ./monitor { Limits, Monitor }
-import ./record { Backlog }
+import ./record/backlog { Backlog }
+import ./record/writer
 import ./runs
 import ./startup
 
@@ -155,16 +156,16 @@ fn serve(edit receiver: Receiver, edit sender: Sender, limits: Limits, run: u64)
 
 // The exit code is 2 for a bad option, and 1 for any other failure.
 fn main() {
-  Options { listen, to, stop, calm, state, record: record_file } =
+  Options { listen, to, stop, calm, state, record } =
     cli.read<Options>("wind-server", reject_repeats: true)
   key = site_key.from_env()
   var sender = Sender.open(to, key)
-  run = startup.prepare_files(state, record_file)
+  run = startup.prepare_files(state, record)
 
   _serving = serving.begin()
   var receiver = Receiver.open(listen, key)
   Console.line("listening on {listen}")
   shutdown.until_signal(() => {
-    record.keep(record_file, () => serve(edit receiver, edit sender, Limits { stop, calm }, run))
+    writer.run_beside(record, () => serve(edit receiver, edit sender, Limits { stop, calm }, run))
   })
 }
