@@ -48,16 +48,25 @@ fn drain_backlog(record: cli.File?) {
 // go in the same write, since a shutdown hasn't the time to sync each one.
 fn append_batch(record: Path, take entries: List<Entry>) {
   while not Backlog.is_closed() {
-    if cores.without_blocking(() => appending.append_in_turn(record, entries, wait: 0s)) { return }
+    if cores.without_blocking(() => append_in_turn(record, entries, wait: 0s)) { return }
     tasks.cancel_when(() => await_unlock(record), () => _ = backlog.await_close())
     entries += Backlog.take_all()
   }
 
   cores.without_blocking(() => {
-    if not appending.append_in_turn(record, entries, wait: lock_timeout) {
-      appending.append_despite_lock(record, entries)
+    if not append_in_turn(record, entries, wait: lock_timeout) {
+      appending.append(record, entries, :ignore_lock)
     }
   })
+}
+
+// Returns false, with no entry written, if the record stays locked for all of `wait`.
+fn append_in_turn(record: Path, entries: [Entry], wait: Duration) -> Bool {
+  appending.append(record, entries, :wait_up_to(wait)) catch io.Error { reason: :busy, .. } {
+    return false
+  }
+
+  true
 }
 
 // Any failure is left for the next write to meet.
