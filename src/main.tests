@@ -8,6 +8,7 @@ import server/scenarios {
 }
 import /share/beacon { Beacon, Verdict }
 import /share/endings { each_ending }
+import /share/scenes { date, without_date }
 import /share/test_keys { key_setting, opened, setting_for, signed }
 import /share/troubled_udp { Faults, Trouble, TroubledUdp }
 
@@ -42,7 +43,7 @@ type Meter { number: u64 = 0 }
 
 fn Meter.send(edit self, speed: Speed, key: Str = test_keys.key) {
   @number += 1
-  taken = Moment.from_ms(checkpoint().at)
+  taken = date()
   _ = write_bytes(
     "meter",
     signed(sample.encode(Sample { number: @number, taken, speed }), key),
@@ -353,7 +354,7 @@ test "a key that isn't UTF-8 checks samples and signs beacons as it was given" {
     wait(100ms)
     udp_connect_to("meter", 8090)
     _ = write_bytes("crew", [], 1ms)
-    gust = Sample { number: 1, taken: Moment.from_ms(checkpoint().at), speed: 20 }
+    gust = Sample { number: 1, taken: date(), speed: 20 }
     _ = write_bytes("meter", signed(sample.encode(gust), by: key), 1ms)
     datagram = write_bytes("crew", [], 1s).bytes()
     expect datagram[28] == 2 and datagram == signed(datagram[..33], by: key)
@@ -405,15 +406,13 @@ fn record_lines() -> List<Text> {
 fn recorded() -> List<Text> {
   lines = record_lines()
   expect lines[0] == header
-  lines[1..].map(line => copy (line.cut(',').1 else panic("a line begins with a date")))
+  lines[1..].map(line => without_date(line, ","))
 }
 
 fn recorded_events() -> List<Text> { recorded().map(line => copy line.cut(',').0) }
 
 // Waits until this long after 09:00 on the day that a scene begins.
-fn wait_until(elapsed: Duration) {
-  wait(Moment.from_seconds(1_803_891_600) + elapsed - Moment.from_ms(checkpoint().at))
-}
+fn wait_until(elapsed: Duration) { wait(Moment.from_seconds(1_803_891_600) + elapsed - date()) }
 
 // Sends a sample in each of those seconds.
 fn Meter.blow(edit self, speed: Speed, from: Int, to: Int) {
@@ -712,7 +711,7 @@ test "samples that arrive out of order are one gap" {
     meter.blow(4.2, 1, 700)
     expect verdict() == :resume
     wait(200ms)
-    now = Moment.from_ms(checkpoint().at)
+    now = date()
     for (number, taken) in [(u64(702), now), (u64(701), now - 100ms)] {
       _ = write_bytes("meter", signed(sample.encode(Sample { number, taken, speed: 4.2 })), 1ms)
       beacons = more_beacons()
@@ -731,7 +730,7 @@ test "a gust that's played back a day later stops work, and is recorded as it ar
     _ = waiting_beacons()
     wait_until(603.5s)
     expect verdict() == :resume
-    gust = Sample { number: 7, taken: Moment.from_ms(checkpoint().at) - 24h, speed: 18 }
+    gust = Sample { number: 7, taken: date() - 24h, speed: 18 }
     _ = write_bytes("meter", signed(sample.encode(gust)), 1ms)
     expect next_beacon(1ms)?.verdict == :windy
     wait(100ms)

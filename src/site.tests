@@ -1,6 +1,7 @@
 // These tests run all three programs together, each on its own simulated machine.
 import tasks
 import server/scenarios { HostProcess, heal_network, host, main_host, partition, read_file, wait }
+import /share/scenes { last_shown }
 import /share/test_keys { key_setting, setting_for }
 import ./listener/main as listener
 import ./main as server
@@ -33,29 +34,15 @@ fn with_site(server_options: Str = "", meter_options: Str = "", scene: fn(Site))
   })
 }
 
-fn Site.blow(self, speed: Str, seconds: Int) {
-  for _ in 0..seconds {
+// The anemometer prints the speed `per_second` times in each of those seconds.
+fn Site.blow(self, speed: Str, seconds: Int, per_second: Int = 1) {
+  for _ in 0..seconds * per_second {
     @mast.type_text("{speed}\n")
-    wait(1s)
+    wait(1s / per_second)
   }
 }
 
-// Like `blow`, with an anemometer that prints four times a second.
-fn Site.blow_fast(self, speed: Str, seconds: Int) {
-  for _ in 0..seconds * 4 {
-    @mast.type_text("{speed}\n")
-    wait(250ms)
-  }
-}
-
-// The latest line, without its date.
-fn shown(crew: HostProcess) -> Text {
-  output = crew.stdout()
-  line = output.lines().last() else panic("a listener prints a line as it starts")
-  line.cut(' ').1 else panic("a line begins with a date")
-}
-
-fn shows_resume(crew: HostProcess) -> Bool { shown(crew).starts_with("RESUME") }
+fn shows_resume(crew: HostProcess) -> Bool { last_shown(crew).starts_with("RESUME") }
 
 fn Site.working_crews(self) -> Int { @crews.count(shows_resume) }
 
@@ -115,11 +102,11 @@ test "crews see the wind and the time left" {
     for (speed, line) in steps {
       site.mast.type_text("{speed}\n")
       wait(2500ms)
-      expect site.crews.map(shown) == [line, line]
+      expect site.crews.map(last_shown) == [line, line]
     }
 
     wait(1s)
-    expect site.crews.all(crew => shown(crew) == "STOP: wind samples are missing")
+    expect site.crews.all(crew => last_shown(crew) == "STOP: wind samples are missing")
   })
 }
 
@@ -199,18 +186,18 @@ test "whatever fails as a gust blows, every crew stops and stays stopped" {
 test "with --thin, a fast anemometer leaves no gap, and work resumes at 600 seconds" {
   with_site(server_options: "--record holds.csv", meter_options: "--thin", site => {
     wait(1s)  // The meter has to be running, or it would read the first line late.
-    site.blow_fast("4.2", seconds: 600)
+    site.blow("4.2", seconds: 600, per_second: 4)
     expect read_file("holds.csv")?.contains("resumed") == false
     site.mast.type_text("4.2\n")
     wait(250ms)
     expect read_file("holds.csv")?.contains(",resumed,4.20,") == true
 
-    site.blow_fast("4.2", seconds: 4)
+    site.blow("4.2", seconds: 4, per_second: 4)
     expect site.resumes_shown() == 0
-    site.blow_fast("4.2", seconds: 2)
+    site.blow("4.2", seconds: 2, per_second: 4)
     for _ in 0..54 {
-      expect site.crews.all(crew => shown(crew) == "RESUME (wind 4.20)")
-      site.blow_fast("4.2", seconds: 1)
+      expect site.crews.all(crew => last_shown(crew) == "RESUME (wind 4.20)")
+      site.blow("4.2", seconds: 1, per_second: 4)
     }
   })
 }
@@ -243,13 +230,13 @@ test "with --thin, a gust that's lost stops every crew with the next line" {
     expect site.working_crews() == 2
     site.mast.type_text("20\n")
     wait(20ms)
-    expect site.crews.all(crew => shown(crew) == "STOP: the wind is too strong (wind 20.00)")
+    expect site.crews.all(crew => last_shown(crew) == "STOP: the wind is too strong (wind 20.00)")
   })
 }
 
 test "with --thin, a break in the calm between two samples begins the ten minutes again" {
   with_site(meter_options: "--thin", site => {
-    site.blow_fast("10", seconds: 30)
+    site.blow("10", seconds: 30, per_second: 4)
     site.mast.type_text("10\n{each("10.01", "ERR")}\n")
     site.settle()
   })

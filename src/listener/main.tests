@@ -1,26 +1,26 @@
 // These tests run the real listener on a simulated network and clock, and play its server.
 import sim
 import server/scenarios {
-  Checkpoint, checkpoint, send_sigterm, start, start_command, udp_connect_to, wait, write_bytes,
+  Checkpoint, HostProcess, checkpoint, run_command, start_command, udp_connect_to, wait,
+  write_bytes,
 }
 import /share/beacon { Beacon, Serial, Verdict }
 import /share/endings { each_ending }
+import /share/scenes { date, last_shown, shown }
 import /share/test_keys { key_setting, signed }
 
 with scenarios
 
-fn with_listener(scene: fn(Checkpoint)) {
-  scenarios.run(main, autostart: false, () => {
-    since = checkpoint()
-    start([key_setting, "--listen", "127.0.0.1:8090"])
-    udp_connect_to("server", 8090)
-    scene(since)
-  })
-}
+const good_arguments = "{key_setting} --listen 127.0.0.1:8090"
+const farewell = "STOP: the listener has ended"
 
-// The lines that have been printed, without their times.
-fn shown(since: Checkpoint) -> List<Text> {
-  since.output().lines().map(line => copy (line.cut(' ').1 else panic("a line begins with a time")))
+fn with_listener(scene: fn(HostProcess)) {
+  scenarios.run(main, autostart: false, () => {
+    listener = start_command(good_arguments)
+    wait(10ms)
+    udp_connect_to("server", 8090)
+    scene(listener)
+  })
 }
 
 fn datagram(
@@ -30,38 +30,35 @@ fn datagram(
   run: u64 = 1,
   key: Str = test_keys.key,
 ) -> List<u8> {
-  sent = Moment.from_ms(checkpoint().at)
+  sent = date()
   signed(beacon.encode(Beacon { serial: Serial { run, number }, sent, verdict, figures }), key)
 }
 
 fn send(bytes: [u8]) { _ = write_bytes("server", bytes, 1ms) }
 
-// Sends the resumes that are numbered below 20.
-fn send_resumes() {
+// Brings the listener to a resume, with beacons that are numbered below 20.
+fn resume(listener: HostProcess, run: u64 = 1) {
   for number in 0..20 {
     wait(500ms)
-    send(datagram(u64(number), :resume))
+    send(datagram(u64(number), :resume, run: run))
   }
-}
 
-fn resume(since: Checkpoint) {
-  send_resumes()
-  expect shown(since).last() == "RESUME"
+  expect last_shown(listener) == "RESUME"
 }
 
 test "the first line is stop, and it's repeated each second" {
-  with_listener(since => {
+  with_listener(listener => {
     wait(3500ms)
-    expect shown(since) == List.filled(4, "STOP: no beacons")
+    expect shown(listener.stdout()) == List.filled(4, "STOP: no beacons")
   })
 }
 
 test "a stop is printed at once, and a resume that it overtook changes nothing" {
-  with_listener(since => {
-    resume(since)
+  with_listener(listener => {
+    resume(listener)
     delayed = datagram(20, :resume)
     send(datagram(21, :windy))
-    expect shown(since).last() == "STOP: the wind is too strong"
+    expect last_shown(listener) == "STOP: the wind is too strong"
 
     after_stop = checkpoint()
     for _ in 0..20 {
@@ -69,135 +66,127 @@ test "a stop is printed at once, and a resume that it overtook changes nothing" 
       wait(500ms)
     }
 
-    expect shown(after_stop).all(line => line.starts_with("STOP"))
+    expect shown(after_stop.output()).all(line => line.starts_with("STOP"))
   })
 }
 
 test "stop is printed when beacons go missing, even if other datagrams keep coming" {
-  with_listener(since => {
-    resume(since)
+  with_listener(listener => {
+    resume(listener)
     noise = each("", "noise")
     began = checkpoint().at
     while checkpoint().at - began < 3150 { send(noise) }
-    expect shown(since).last() == "STOP: no beacons"
+    expect last_shown(listener) == "STOP: no beacons"
   })
 }
 
 test "resumes from another site aren't heard" {
-  with_listener(since => {
+  with_listener(listener => {
     for number in 0..20 {
       wait(500ms)
       send(datagram(u64(number), :resume, key: "the key of the site next door"))
     }
 
-    expect shown(since).all(line => line == "STOP: no beacons")
+    expect shown(listener.stdout()).all(line => line == "STOP: no beacons")
   })
 }
 
 test "the last line is stop" {
-  with_listener(since => {
-    resume(since)
-    send_sigterm()
-    expect shown(since).last() == "STOP: the listener has ended" and since.exit_codes() == [0]
+  with_listener(listener => {
+    resume(listener)
+    listener.signal(:term)
+    _ = listener.wait_for_exit(1s)
+    expect last_shown(listener) == farewell and listener.exit_code() == 0
   })
 }
 
 test "every signal that asks a program to end gives a last stop" {
   (signal, exit_code) = each_ending()
-  scenarios.run(main, autostart: false, () => {
-    listener = start_command("{key_setting} --listen 127.0.0.1:8090")
+  with_listener(listener => {
     wait(1s)
     listener.signal(signal)
     expect listener.wait_for_exit(1s) == exit_code
-    expect listener.stdout().ends_with("STOP: the listener has ended\n")
+    expect last_shown(listener) == farewell
   })
 }
 
 test "a hangup doesn't leave resume as the last line" {
-  scenarios.run(main, autostart: false, () => {
-    listener = start_command("{key_setting} --listen 127.0.0.1:8090")
-    wait(1s)
-    udp_connect_to("server", 8090)
-    send_resumes()
+  with_listener(listener => {
+    resume(listener)
     expect listener.stdout().ends_with(" RESUME\n")
     listener.signal(:hup)
     expect listener.wait_for_exit(1s) is not none
-    expect listener.stdout().ends_with("STOP: the listener has ended\n")
+    expect last_shown(listener) == farewell
   })
 }
 
 test "SIGUSR1 doesn't leave resume as the last line" {
-  scenarios.run(main, autostart: false, () => {
-    listener = start_command("{key_setting} --listen 127.0.0.1:8090")
-    wait(1s)
-    udp_connect_to("server", 8090)
-    send_resumes()
+  with_listener(listener => {
+    resume(listener)
     send(datagram(20, :resume, Figures { wind: 4.2 }))
     wait(1100ms)
     expect listener.stdout().ends_with(" RESUME (wind 4.20)\n")
     listener.signal(:usr1)
     expect listener.wait_for_exit(1s) == 138
-    expect listener.stdout().ends_with("STOP: the listener has ended\n")
+    expect last_shown(listener) == farewell
   })
 }
 
 test "a repeated option is refused by its name" {
   scenarios.run(main, autostart: false, () => {
-    listener = start_command("{key_setting} --listen 127.0.0.1:8090 --listen 127.0.0.1:8091")
+    listener = start_command("{good_arguments} --listen 127.0.0.1:8091")
     expect listener.wait_for_exit(1s) == 2
     expect listener.stderr().contains("--listen was given twice")
   })
 }
 
 test "a receive that's refused leaves the listener running" {
-  with_listener(since => {
-    resume(since)
+  with_listener(listener => {
+    resume(listener)
     Udp.receive.answer_next(:refused)
     wait(1s)
-    expect shown(since).last() == "RESUME"
+    expect last_shown(listener) == "RESUME"
     send(datagram(20, :windy))
-    expect shown(since).last() == "STOP: the wind is too strong" and since.exit_codes().is_empty()
+    expect last_shown(listener) == "STOP: the wind is too strong" and listener.exit_code() is none
   })
 }
 
 test "the last line is stop if the socket fails" {
-  with_listener(since => {
-    resume(since)
+  with_listener(listener => {
+    resume(listener)
     Udp.receive.answer_next(each(:closed, :malformed))
     wait(200ms)
-    expect shown(since).last() == "STOP: the listener has ended" and since.exit_codes() == [1]
+    expect last_shown(listener) == farewell and listener.exit_code() == 1
   })
 }
 
 // The display may still have the resume of an earlier run that was killed.
 test "the last line is stop if the listener can't start" {
-  scenarios.run(main, autostart: false, () => {
-    _ = start_command("{key_setting} --listen 127.0.0.1:8090")
-    wait(1s)
+  with_listener(_ => {
     (arguments, exit_code) = each(
-      ("{key_setting} --listen 127.0.0.1:8090", 1),
+      ("{good_arguments}", 1),
       ("{key_setting} --listen nowhere", 2),
       ("WIND_KEY=short --listen 127.0.0.1:8091", 2),
     )
     listener = start_command(arguments)
     expect listener.wait_for_exit(1s) == exit_code
-    expect listener.stdout().ends_with("STOP: the listener has ended\n")
+    expect last_shown(listener) == farewell
   })
 }
 
 test "the last line is stop if a check fails at run time" {
-  with_listener(since => {
-    resume(since)
+  with_listener(listener => {
+    resume(listener)
     sim.allow_panics(1)
     Clock.monotonic.answer_next(MonotonicTime.distant_past())
     wait(500ms)
-    expect shown(since).last() == "STOP: the listener has ended" and since.exit_codes() == [1]
+    expect last_shown(listener) == farewell and listener.exit_code() == 1
   })
 }
 
 test "a line carries its beacon's figures" {
-  with_listener(since => {
-    resume(since)
+  with_listener(listener => {
+    resume(listener)
     waiting = "STOP: waiting for ten calm minutes"
     (verdict, figures, line) = each<(Verdict, Figures, Text)>(
       (:resume, Figures { wind: 12.3 }, "RESUME (wind 12.30)"),
@@ -210,7 +199,7 @@ test "a line carries its beacon's figures" {
     )
     send(datagram(20, verdict, figures))
     wait(1100ms)
-    expect shown(since).last() == line
+    expect last_shown(listener) == line
   })
 }
 
@@ -220,9 +209,9 @@ test "a change of figures alone doesn't hurry a line" {
     send(datagram(1, :windy, Figures { wind: 15 }))
     send(datagram(2, :windy, Figures { wind: 18.5 }))
     wait(900ms)
-    expect shown(since) == ["STOP: the wind is too strong (wind 15.00)"]
+    expect shown(since.output()) == ["STOP: the wind is too strong (wind 15.00)"]
     wait(200ms)
-    expect shown(since)[1..] == ["STOP: the wind is too strong (wind 18.50)"]
+    expect shown(since.output())[1..] == ["STOP: the wind is too strong (wind 18.50)"]
   })
 }
 
@@ -232,23 +221,23 @@ fn confirm(stopped: Checkpoint, line: Str, resume_datagram: fn(u64) -> List<u8>)
     wait(500ms)
     is_due = checkpoint().at - stopped.at >= 5000
     send(resume_datagram(u64(number)))
-    expect shown(stopped).last() == if is_due { line } else { "STOP: confirming a resume" }
+    expect shown(stopped.output()).last() == if is_due { line } else { "STOP: confirming a resume" }
   }
 }
 
 test "earlier beacons that arrive again show none of their figures" {
-  with_listener(since => {
-    resume(since)
+  with_listener(listener => {
+    resume(listener)
     earlier_stop = datagram(20, :settling, Figures { wind: 4.2, seconds_left: 1 })
     earlier_resume = datagram(21, :resume, Figures { wind: 4.2 })
     send(datagram(22, :resume, Figures { wind: 12.3 }))
     send(earlier_resume)
     wait(1100ms)
-    expect shown(since).last() == "RESUME (wind 12.30)"
+    expect last_shown(listener) == "RESUME (wind 12.30)"
 
     stopped = checkpoint()
     send(earlier_stop)
-    expect shown(since).last() == "STOP: waiting for ten calm minutes"
+    expect last_shown(listener) == "STOP: waiting for ten calm minutes"
     confirm(stopped, "RESUME (wind 12.30)", number => datagram(number, :resume, Figures {
       wind: 12.3,
     }))
@@ -256,30 +245,25 @@ test "earlier beacons that arrive again show none of their figures" {
 }
 
 fn old_datagram(number: u64, code: u8) -> List<u8> {
-  sent = u64(checkpoint().at * 1000)
+  sent = u64(date().micros())
   signed(concat(["WHB1", u64(1).be_bytes(), number.be_bytes(), sent.be_bytes(), [code]]))
 }
 
 test "an older server is followed, without figures" {
-  with_listener(since => {
+  with_listener(listener => {
     stopped = checkpoint()
     send(old_datagram(0, 2))
-    expect shown(since).last() == "STOP: the wind is too strong"
+    expect last_shown(listener) == "STOP: the wind is too strong"
     confirm(stopped, "RESUME", number => old_datagram(number, 4))
   })
 }
 
 test "resumes from an earlier run never override a later run's stop" {
-  with_listener(since => {
-    for number in 0..20 {
-      wait(500ms)
-      send(datagram(u64(number), :resume, run: 5))
-    }
-
-    expect shown(since).last() == "RESUME"
+  with_listener(listener => {
+    resume(listener, run: 5)
     stopped = checkpoint()
     send(datagram(1, :no_samples, run: 6))
-    expect shown(stopped) == ["STOP: wind samples are missing"]
+    expect shown(stopped.output()) == ["STOP: wind samples are missing"]
 
     var later = stopped
     for beacons in 1..=30 {
@@ -288,20 +272,20 @@ test "resumes from an earlier run never override a later run's stop" {
       send(datagram(u64(20 + beacons), :resume, run: 5))
     }
 
-    expect shown(stopped).all(line => line.starts_with("STOP"))
-    expect shown(later).size >= 10
-    expect shown(later)
+    expect shown(stopped.output()).all(line => line.starts_with("STOP"))
+    expect shown(later.output()).size >= 10
+    expect shown(later.output())
       .all(line => line == "STOP: the beacons are out of date, or a clock is wrong")
   })
 }
 
 test "the help doesn't say stop, but a missing option does" {
   scenarios.run(main, autostart: false, settings: [key_setting], () => {
-    help = scenarios.run_command("--help")
+    help = run_command("--help")
     expect help.exit_code == 0 and help.stdout.contains("--listen")
     expect not help.stdout.contains("STOP")
 
-    refused = scenarios.run_command("")
+    refused = run_command("")
     expect refused.exit_code == 2 and refused.stderr.contains("--listen is needed")
     expect refused.stdout.ends_with(" STOP: the listener has ended\n")
   })

@@ -1,9 +1,8 @@
 import net
 import sim
-import server/scenarios {
-  checkpoint, move_clock, run_command, start_command, udp_listen_at, wait, write_bytes,
-}
+import server/scenarios { move_clock, run_command, start_command, udp_listen_at, wait, write_bytes }
 import /share/sample { Sample, Speed }
+import /share/scenes { date }
 import /share/test_keys { key_setting, opened }
 import ./speeds { parse_speed }
 
@@ -58,7 +57,7 @@ test "a sample is dated when its line arrives" {
     udp_listen_at("server", 9000)
     meter = start_command("{key_setting} --to 127.0.0.1:9000")
     wait(1m)
-    typed = Moment.from_ms(checkpoint().at)
+    typed = date()
     meter.type_text("4.5\n")
     heard = sample.decode(opened(write_bytes("server", [], 1s).bytes())) else panic("not a sample")
     expect 0s <= heard.taken - typed <= 10ms
@@ -87,9 +86,6 @@ fn repeated(text: Str, period: Duration, count: Size) -> List<Line> {
 fn between_seconds(period: Duration, count: Size) -> List<Duration> {
   List.filled_by(count, i => period * i).filter(time => time.ms() % 1000 != 0)
 }
-
-// A scene keeps time in whole milliseconds.
-fn date() -> Moment { Moment.from_ms(checkpoint().at) }
 
 // A sample in one datagram, and when that was sent. Both times are since the first line.
 data Sent { number: u64, speed: Speed, dated: Duration, at: Duration }
