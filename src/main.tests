@@ -1,10 +1,11 @@
 // These tests run the real server on a simulated network and clock.
 import io
 import sockets
+import unix { SignalKind }
 import server/scenarios {
-  DiskFault, checkpoint, kill, main_host, move_clock, power_loss, read_file, remove_file,
-  run_command, send_sigterm, set_disk_fault, start, start_command, udp_connect_to, udp_listen_at,
-  wait, write_bytes, write_file,
+  DiskFault, HostProcess, checkpoint, main_host, move_clock, power_loss, read_file, remove_file,
+  run_command, set_disk_fault, start, start_command, udp_connect_to, udp_listen_at, wait,
+  write_bytes, write_file,
 }
 import /share/beacon { Beacon, Verdict }
 import /share/endings { each_ending }
@@ -16,14 +17,44 @@ with scenarios, Trouble = Faults {}, Udp = TroubledUdp {}
 
 const good_arguments = "--listen 127.0.0.1:8090 --to 127.0.0.1:9001 --stop 15 --calm 10 --state run"
 
-fn with_server(first_arguments: Str = "", scene: fn()) {
-  arguments = "{key_setting} {first_arguments} {good_arguments}"
-  scenarios.run(main, settings: arguments.words().list(), () => {
+// A scene with a socket for the meter and one for a crew, but no server yet.
+fn with_sockets(files: [(Str, [u8])] = [], scene: fn()) {
+  scenarios.run(main, autostart: false, settings: [key_setting], files: files, () => {
     udp_listen_at("meter", 9002)
     udp_connect_to("meter", 8090)
     udp_listen_at("crew", 9001)
     scene()
   })
+}
+
+// Returns once the server is listening, or has failed to start. `first_arguments` may begin with a
+// variable, such as another key.
+fn start_server(first_arguments: Str = "") -> HostProcess {
+  server = start_command("{first_arguments} {good_arguments}")
+  while server.exit_code() is none and not server.stdout().contains("listening") { wait(1ms) }
+  server
+}
+
+fn with_server(first_arguments: Str = "", scene: fn(HostProcess)) {
+  with_sockets(() => scene(start_server(first_arguments)))
+}
+
+// For a simulation, which only starts a server again after a fault if `start` started it.
+fn with_restartable_server(first_arguments: Str = "", scene: fn()) {
+  with_sockets(() => {
+    start("{first_arguments} {good_arguments}".words().map(word => copy word))
+    scene()
+  })
+}
+
+// Sends the signal, and returns the exit code.
+fn end(server: HostProcess, signal: SignalKind = :term) -> Int {
+  server.signal(signal)
+  server.wait_for_exit(2s) else panic("the server didn't end")
+}
+
+fn send(message: Sample, key: [u8] = test_keys.key) {
+  _ = write_bytes("meter", signed(sample.encode(message), key), 1ms)
 }
 
 fn next_beacon(timeout: Duration = 1s, crew: Str = "crew") -> Beacon? {
@@ -41,14 +72,9 @@ fn verdict() -> Verdict? { waiting_beacons().last()?.verdict }
 
 type Meter { number: u64 = 0 }
 
-fn Meter.send(edit self, speed: Speed, key: Str = test_keys.key) {
+fn Meter.send(edit self, speed: Speed, key: [u8] = test_keys.key) {
   @number += 1
-  taken = date()
-  _ = write_bytes(
-    "meter",
-    signed(sample.encode(Sample { number: @number, taken, speed }), key),
-    1ms,
-  )
+  send(Sample { number: @number, taken: date(), speed }, key)
 }
 
 // Sends calm samples, and expects every beacon to say stop for ten minutes, and then resume.
@@ -65,7 +91,7 @@ fn Meter.settle(edit self) {
 }
 
 test "with no samples, the server says stop twice a second" {
-  with_server(() => {
+  with_server(_ => {
     first = next_beacon() else panic("no beacon came")
     second = next_beacon() else panic("no beacon came")
     expect first.verdict == :no_samples and second.verdict == :no_samples
@@ -75,7 +101,7 @@ test "with no samples, the server says stop twice a second" {
 }
 
 test "work resumes after ten calm minutes, and a gust stops it without waiting for the next beacon" {
-  with_server(() => {
+  with_server(_ => {
     var meter = Meter {}
     meter.settle()
     meter.send(14.99)
@@ -86,7 +112,7 @@ test "work resumes after ten calm minutes, and a gust stops it without waiting f
 }
 
 test "a change of figures waits for the next beacon, and a change of words doesn't" {
-  with_server(() => {
+  with_server(_ => {
     var meter = Meter {}
     meter.send(15)
     first = waiting_beacons().last() else panic("no beacon came")
@@ -100,7 +126,7 @@ test "a change of figures waits for the next beacon, and a change of words doesn
 }
 
 test "every destination gets the same beacons" {
-  with_server("--to 127.0.0.1:9003 --to 127.0.0.1:9004", () => {
+  with_server("--to 127.0.0.1:9003 --to 127.0.0.1:9004", _ => {
     udp_listen_at("roof", 9003)
     udp_listen_at("crane", 9004)
     wait(1s)
@@ -111,10 +137,9 @@ test "every destination gets the same beacons" {
 
 test "sends that stall don't hold back a stop from the other crews" {
   others = List.filled_by(each(1, 20), i => "--to 127.0.0.1:{9100 + i}")
-  with_server(others.join(" "), () => {
+  with_server(others.join(" "), server => {
     var meter = Meter {}
     meter.settle()
-    since = checkpoint()
     Trouble.stall_from(9100)
     wait(1s)
     expect verdict() == :resume
@@ -129,15 +154,14 @@ test "sends that stall don't hold back a stop from the other crews" {
       expect verdict() == :settling
     }
 
-    expect since.was_logged("couldn't send to 127.0.0.1:9100")
+    expect server.stderr().contains("couldn't send to 127.0.0.1:9100")
   })
 }
 
 test "a receive or a send that's refused leaves the server running" {
-  with_server(() => {
+  with_server(server => {
     var meter = Meter {}
     meter.settle()
-    since = checkpoint()
     if each(true, false) {
       Udp.receive.answer_next(:refused)
     } else {
@@ -148,24 +172,23 @@ test "a receive or a send that's refused leaves the server running" {
     meter.send(10)
     expect verdict() == :resume
     meter.send(15)
-    expect verdict() == :windy and since.exit_codes().is_empty()
+    expect verdict() == :windy and server.exit_code() is none
   })
 }
 
 test "a server whose socket has failed says stop and exits" {
-  with_server(() => {
+  with_server(server => {
     var meter = Meter {}
     meter.settle()
-    since = checkpoint()
     Udp.receive.answer_next(each(:closed, :malformed))
     wait(200ms)
-    expect since.exit_codes() == [1] and since.was_logged("the socket failed")
+    expect server.exit_code() == 1 and server.stderr().contains("the socket failed")
     expect verdict() == :no_samples
   })
 }
 
 test "silence stops work" {
-  with_server(() => {
+  with_server(_ => {
     var meter = Meter {}
     meter.settle()
     wait(3150ms)
@@ -174,7 +197,7 @@ test "silence stops work" {
 }
 
 test "calm samples from another site don't fill a silence" {
-  with_server(() => {
+  with_server(_ => {
     var meter = Meter {}
     meter.settle()
     for _ in 0..4 {
@@ -187,70 +210,62 @@ test "calm samples from another site don't fill a silence" {
 }
 
 test "the reason that samples don't count is logged once a minute" {
-  with_server(() => {
+  with_server(server => {
     stale = sample.encode(Sample { number: 1, taken: Moment.epoch(), speed: 0 })
     (datagram, complaint) =
       each((stale, "aren't signed"), (signed("hello"), "aren't samples"), (signed(stale), "clock"))
-    since = checkpoint()
     for _ in 0..90 { _ = write_bytes("meter", datagram, 1s) }
-    expect since.log_lines().count(line => line.contains(complaint)) == 2
+    expect server.stderr().lines().count(line => line.contains(complaint)) == 2
   })
 }
 
 test "a restart stops work for ten minutes" {
-  with_server(() => {
+  with_server(server => {
     var meter = Meter {}
     meter.settle()
-    kill()
-    start([])
+    _ = end(server, :kill)
+    _ = start_server()
     meter.settle()
   })
 }
 
 test "a shutdown says stop" {
-  with_server(() => {
+  with_server(server => {
     var meter = Meter {}
     meter.settle()
-    since = checkpoint()
-    send_sigterm()
-    expect verdict() == :no_samples and since.exit_codes() == [0]
+    expect end(server) == 0 and verdict() == :no_samples
   })
 }
 
 test "a shutdown says stop even if it comes just as the samples run out" {
-  with_server(() => {
+  with_server(server => {
     var meter = Meter {}
     meter.settle()
     wait(3020ms)
-    send_sigterm()
+    expect end(server) == 0
     expect verdict() == :no_samples
   })
 }
 
 test "whenever a shutdown comes, the last beacon says that samples are missing" {
-  with_server("--to 127.0.0.1:9100", () => {
+  with_sockets(() => {
     if each(true, false) { Trouble.stall_from(9100) }
     var meter = Meter {}
     speed = each<Speed>(10, 15)
     for step in 0..120 {
+      server = start_server("--to 127.0.0.1:9100")
+      wait(1s)
       meter.send(speed)
       wait(30ms * step)
-      send_sigterm()
+      expect end(server) == 0
       expect verdict() == :no_samples
-      start([])
-      wait(1s)
     }
   })
 }
 
 test "every signal that asks a program to end gives a last stop" {
   (signal, exit_code) = each_ending()
-  scenarios.run(main, autostart: false, () => {
-    udp_listen_at("meter", 9002)
-    udp_listen_at("crew", 9001)
-    server = start_command("{key_setting} {good_arguments}")
-    wait(1s)
-    udp_connect_to("meter", 8090)
+  with_server(server => {
     var meter = Meter {}
     meter.settle()
     server.signal(signal)
@@ -273,7 +288,7 @@ fn is_earlier(a: Beacon, b: Beacon) -> Bool {
 // The network may reorder or repeat what's sent during the faults, so those are compared as a
 // group.
 test "serials rise through crashes and power cuts, even as the clock goes back" {
-  with_server(() => {
+  with_restartable_server(() => {
     before = more_beacons()
     since = checkpoint()
     simulate(() => {
@@ -302,36 +317,34 @@ test "serials rise through crashes and power cuts, even as the clock goes back" 
 }
 
 test "serials rise past a start that couldn't open its socket" {
-  with_server(() => {
+  with_server(server => {
     wait(1s)
-    kill()
+    _ = end(server, :kill)
     before = more_beacons()
-    since = checkpoint()
     sockets.Datagrams.open.answer_next(:failed(:other))
-    start([])
-    wait(1s)
-    expect since.exit_codes() == [1] and since.was_logged("couldn't open a socket")
+    failed = start_server()
+    expect failed.wait_for_exit(1s) == 1 and failed.stderr().contains("couldn't open a socket")
     expect waiting_beacons().is_empty()
     move_clock(-1h)
-    start([])
+    _ = start_server()
     expect more_beacons().all(later => before.all(news => is_earlier(news, later)))
   })
 }
 
 test "serials rise even if the state file is lost" {
-  with_server(() => {
+  with_server(server => {
     wait(1s)
-    kill()
+    _ = end(server, :kill)
     before = more_beacons()
     remove_file("run")
-    start([])
+    _ = start_server()
     expect more_beacons().all(later => before.all(news => is_earlier(news, later)))
   })
 }
 
 test "a server that can't number its run doesn't start" {
   contents = each("", "seven", "18446744073709551615")
-  scenarios.run(main, autostart: false, settings: [key_setting], files: [("run", contents)], () => {
+  with_sockets(files: [("run", contents)], () => {
     outcome = run_command(good_arguments)
     expect outcome.exit_code == 1 and outcome.stderr.contains("usable run number")
     expect read_file("run") == contents
@@ -347,22 +360,16 @@ test "a key that's missing or short is refused" {
 
 test "a key that isn't UTF-8 checks samples and signs beacons as it was given" {
   key = concat(["Baustelle-M", [0xfc], "nchen-Kran"])
-  scenarios.run(main, autostart: false, () => {
-    udp_listen_at("meter", 9002)
-    udp_listen_at("crew", 9001)
-    _ = start_command("{setting_for(key)} {good_arguments}")
-    wait(100ms)
-    udp_connect_to("meter", 8090)
+  with_server(setting_for(key), _ => {
     _ = write_bytes("crew", [], 1ms)
-    gust = Sample { number: 1, taken: date(), speed: 20 }
-    _ = write_bytes("meter", signed(sample.encode(gust), by: key), 1ms)
+    send(Sample { number: 1, taken: date(), speed: 20 }, key)
     datagram = write_bytes("crew", [], 1s).bytes()
     expect datagram[28] == 2 and datagram == signed(datagram[..33], by: key)
   })
 }
 
 test "bad options are refused" {
-  scenarios.run(main, autostart: false, settings: [key_setting], () => {
+  with_sockets(() => {
     (arguments, complaint) = each(
       ("--to 127.0.0.1:9001 --stop 10 --calm 10", "--calm has to be below --stop"),
       ("--to 127.0.0.1:9001 --stop 10 --calm -1", "--calm"),
@@ -376,8 +383,7 @@ test "bad options are refused" {
 }
 
 test "a repeated option is refused by its name, before any beacon" {
-  scenarios.run(main, autostart: false, settings: [key_setting], () => {
-    udp_listen_at("crew", 9001)
+  with_sockets(() => {
     (name, value) = each(
       ("--stop", "50"),
       ("--stop", "15"),
@@ -423,7 +429,7 @@ fn Meter.blow(edit self, speed: Speed, from: Int, to: Int) {
 }
 
 test "the record has a line for each start, gust, gap, resume and end" {
-  with_server("--record holds.csv", () => {
+  with_server("--record holds.csv", server => {
     var meter = Meter {}
     meter.blow(4.2, 1, 601)
     meter.blow(14.99, 602, 602)
@@ -435,7 +441,7 @@ test "the record has a line for each start, gust, gap, resume and end" {
     meter.number += 1
     meter.blow(5, 1208, 1267)
     wait_until(1267.8s)
-    send_sigterm()
+    expect end(server) == 0
     expect record_lines() == [
       header,
       "2027-03-01T09:00:00.000Z,started,,",
@@ -449,25 +455,19 @@ test "the record has a line for each start, gust, gap, resume and end" {
 }
 
 test "the last stop of a server that ends during work isn't a hold" {
-  with_server("--record holds.csv", () => {
+  with_server("--record holds.csv", server => {
     var meter = Meter {}
     meter.settle()
-    since = checkpoint()
     exit_code = each(0, 1)
-    if exit_code == 0 { send_sigterm() } else { Udp.receive.answer_next(:closed) }
+    if exit_code == 0 { server.signal(:term) } else { Udp.receive.answer_next(:closed) }
     wait(500ms)
-    expect since.exit_codes() == [exit_code]
+    expect server.exit_code() == exit_code
     expect recorded_events() == ["started", "resumed", "ended"] and recorded()[2] == "ended,,"
   })
 }
 
 test "SIGALRM during work gives a last stop, and is recorded as an end with no hold" {
-  scenarios.run(main, autostart: false, () => {
-    udp_listen_at("meter", 9002)
-    udp_listen_at("crew", 9001)
-    server = start_command("{key_setting} {good_arguments} --record holds.csv")
-    wait(1s)
-    udp_connect_to("meter", 8090)
+  with_server("--record holds.csv", server => {
     var meter = Meter {}
     meter.settle()
     server.signal(:alrm)
@@ -478,8 +478,7 @@ test "SIGALRM during work gives a last stop, and is recorded as an end with no h
 
 test "every signal that asks a program to end is recorded" {
   (signal, exit_code) = each_ending()
-  scenarios.run(main, autostart: false, () => {
-    server = start_command("{key_setting} {good_arguments} --record holds.csv")
+  with_server("--record holds.csv", server => {
     wait(2500ms)
     server.signal(signal)
     expect server.wait_for_exit(500ms) == exit_code and recorded() == ["started,,", "ended,,2"]
@@ -489,52 +488,43 @@ test "every signal that asks a program to end is recorded" {
 test "a restart keeps every whole line, and joins none to one that was cut off" {
   whole: List<Text> = [header, "2027-01-06T08:00:00.000Z,started,,"]
   cut_off = "2027-01-06T08:20:00.000Z,gu"
-  with_server("--record holds.csv", () => {
-    kill()
-    write_file("holds.csv", "{whole.join("\n")}\n{cut_off}")
-    start([])
+  with_sockets(files: [("holds.csv", "{whole.join("\n")}\n{cut_off}")], () => {
+    _ = start_server("--record holds.csv")
     wait(1s)
     expect record_lines()[..2] == whole and recorded() == ["started,,", "gu", "started,,"]
   })
 }
 
 test "a record that's emptied or removed gets its header again" {
-  with_server("--record holds.csv", () => {
+  with_server("--record holds.csv", server => {
     wait(1500ms)
     if each(true, false) { write_file("holds.csv", "") } else { remove_file("holds.csv") }
-    send_sigterm()
+    expect end(server) == 0
     expect recorded() == ["ended,,1"]
   })
 }
 
 test "a record that can't be opened, or is the state file, keeps just that run from starting" {
-  scenarios.run(
-    main,
-    autostart: false,
-    settings: [key_setting],
-    files: [("folder/file", "")],
-    () => {
-      udp_listen_at("crew", 9001)
-      if each(true, false) { write_file("run", "7\n") }
-      (file, complaint) = each(
-        ("folder", "folder"),
-        ("nowhere/holds.csv", "nowhere"),
-        ("run", "different files"),
-        ("./run", "different files"),
-      )
-      outcome = run_command("{good_arguments} --record {file}")
-      expect outcome.exit_code == 1 and outcome.stderr.contains(complaint)
-      expect waiting_beacons().is_empty()
+  with_sockets(files: [("folder/file", "")], () => {
+    if each(true, false) { write_file("run", "7\n") }
+    (file, complaint) = each(
+      ("folder", "folder"),
+      ("nowhere/holds.csv", "nowhere"),
+      ("run", "different files"),
+      ("./run", "different files"),
+    )
+    outcome = run_command("{good_arguments} --record {file}")
+    expect outcome.exit_code == 1 and outcome.stderr.contains(complaint)
+    expect waiting_beacons().is_empty()
 
-      _ = start_command("{good_arguments} --record holds.csv")
-      _ = more_beacons()
-      expect recorded() == ["started,,"]
-    },
-  )
+    _ = start_server("--record holds.csv")
+    _ = more_beacons()
+    expect recorded() == ["started,,"]
+  })
 }
 
 test "a server that can't listen records no hold" {
-  with_server("--record holds.csv", () => {
+  with_server("--record holds.csv", _ => {
     wait(1s)
     expect run_command("{good_arguments} --record holds.csv").exit_code == 1
     expect recorded() == ["started,,"]
@@ -542,10 +532,9 @@ test "a server that can't listen records no hold" {
 }
 
 test "a disk that's stalled, slow, full or broken delays no resume and no stop" {
-  with_server("--record holds.csv", () => {
+  with_server("--record holds.csv", server => {
     var meter = Meter {}
     meter.blow(4.2, 1, 600)
-    since = checkpoint()
     fault = each<DiskFault>(:stalled("holds.csv"), :slow(1m), :full, :error)
     set_disk_fault(fault)
     meter.blow(4.2, 601, 601)
@@ -559,8 +548,9 @@ test "a disk that's stalled, slow, full or broken delays no resume and no stop" 
     wait(40s)
     set_disk_fault(:ok)
     wait(2m)
-    send_sigterm()
-    complaints = since.log_lines().count(line => line.contains("can't be written to the record"))
+    expect end(server) == 0
+    complaints =
+      server.stderr().lines().count(line => line.contains("can't be written to the record"))
     if fault is :full | :error {
       expect complaints == 1 and recorded_events() == ["started", "ended"]
     } else {
@@ -571,18 +561,19 @@ test "a disk that's stalled, slow, full or broken delays no resume and no stop" 
 }
 
 test "a stalled disk neither holds back the last stop nor keeps the server from ending" {
-  with_server("--record holds.csv", () => {
+  with_server("--record holds.csv", server => {
     wait(1s)
     set_disk_fault(:stalled("holds.csv"))
     var meter = Meter {}
     meter.settle()
     since = checkpoint()
     exit_code = each(0, 1)
-    if exit_code == 0 { send_sigterm() } else { Udp.receive.answer_next(:closed) }
+    if exit_code == 0 { server.signal(:term) } else { Udp.receive.answer_next(:closed) }
     wait(1200ms)
     last = waiting_beacons().last() else panic("no beacon came")
     expect last.verdict == :no_samples and last.sent.ms() - since.at <= 110
-    expect since.exit_codes() == [exit_code] and since.was_logged("can't be written to the record")
+    expect server.exit_code() == exit_code
+      and server.stderr().contains("can't be written to the record")
     set_disk_fault(:ok)
   })
 }
@@ -595,7 +586,7 @@ fn lock_record(is_shared: Bool) -> io.Lock {
 }
 
 test "a lock on the record costs no line at shutdown" {
-  with_server("--record holds.csv", () => {
+  with_server("--record holds.csv", server => {
     var meter = Meter {}
     meter.settle()
     wait(100ms)
@@ -604,9 +595,7 @@ test "a lock on the record costs no line at shutdown" {
     expect next_beacon(1ms)?.verdict == :windy
     wait(15.5s)
     expect recorded_events() == ["started", "resumed"]
-    since = checkpoint()
-    send_sigterm()
-    expect since.exit_codes() == [0] and recorded()[2..] == ["gust,18.00,", "ended,18.00,15"]
+    expect end(server) == 0 and recorded()[2..] == ["gust,18.00,", "ended,18.00,15"]
   })
 }
 
@@ -617,8 +606,7 @@ test "whenever locks come and go, the record has each line once, and beacons and
   steps: List<LockStep>,
 ) {
   set_time_limit(120s)
-  scenarios.run(main, autostart: false, settings: [key_setting], () => {
-    udp_listen_at("crew", 9001)
+  with_sockets(() => {
     (contents, earlier) = each<(Text, List<Text>)>(("", []), ("{header}\n2027,gu", ["gu"]))
     write_file("holds.csv", contents)
     var expected = copy earlier, lock: io.Lock? = none, server: scenarios.HostProcess? = none
@@ -652,7 +640,7 @@ test "whenever locks come and go, the record has each line once, and beacons and
 }
 
 test "the lines of many holds that waited for a lock are all written, even on a slow disk" {
-  with_server("--record holds.csv", () => {
+  with_server("--record holds.csv", server => {
     wait(1s)
     _lock = lock_record(is_shared: true)
     var meter = Meter {}, expected: List<Text> = ["started"]
@@ -663,15 +651,12 @@ test "the lines of many holds that waited for a lock are all written, even on a 
     }
 
     set_disk_fault(:slow(50ms))
-    since = checkpoint()
-    send_sigterm()
-    expect since.exit_codes() == [0] and recorded_events() == expected + ["ended"]
+    expect end(server) == 0 and recorded_events() == expected + ["ended"]
   })
 }
 
 test "a record on a disk that's already stalled can't be opened" {
-  scenarios.run(main, autostart: false, settings: [key_setting], () => {
-    udp_listen_at("crew", 9001)
+  with_sockets(() => {
     write_file("holds.csv", "")
     set_disk_fault(:stalled("holds.csv"))
     server = start_command("{good_arguments} --record holds.csv")
@@ -681,7 +666,7 @@ test "a record on a disk that's already stalled can't be opened" {
 }
 
 test "whatever fails, the record keeps its lines, joins none, and ends no run twice" {
-  with_server("--record holds.csv", () => {
+  with_restartable_server("--record holds.csv", () => {
     wait(1s)
     before = record_lines()
     since = checkpoint()
@@ -706,14 +691,14 @@ test "whatever fails, the record keeps its lines, joins none, and ends no run tw
 }
 
 test "samples that arrive out of order are one gap" {
-  with_server("--record holds.csv", () => {
+  with_server("--record holds.csv", _ => {
     var meter = Meter {}
     meter.blow(4.2, 1, 700)
     expect verdict() == :resume
     wait(200ms)
     now = date()
     for (number, taken) in [(u64(702), now), (u64(701), now - 100ms)] {
-      _ = write_bytes("meter", signed(sample.encode(Sample { number, taken, speed: 4.2 })), 1ms)
+      send(Sample { number, taken, speed: 4.2 })
       beacons = more_beacons()
       expect beacons.last()?.verdict == :settling
       expect beacons.last()?.figures == beacon.Figures { wind: 4.2, seconds_left: 600 }
@@ -724,14 +709,13 @@ test "samples that arrive out of order are one gap" {
 }
 
 test "a gust that's played back a day later stops work, and is recorded as it arrives" {
-  with_server("--record holds.csv", () => {
+  with_server("--record holds.csv", _ => {
     var meter = Meter {}
     meter.blow(4.2, 1, 601)
     _ = waiting_beacons()
     wait_until(603.5s)
     expect verdict() == :resume
-    gust = Sample { number: 7, taken: date() - 24h, speed: 18 }
-    _ = write_bytes("meter", signed(sample.encode(gust)), 1ms)
+    send(Sample { number: 7, taken: date() - 24h, speed: 18 })
     expect next_beacon(1ms)?.verdict == :windy
     wait(100ms)
     expect record_lines()[3..] == ["2027-03-01T09:10:03.000Z,gust,18.00,"]
@@ -739,15 +723,13 @@ test "a gust that's played back a day later stops work, and is recorded as it ar
 }
 
 test "a saved run number that's above the date rises by one at each start" {
-  scenarios.run(main, autostart: false, files: [("run", "9000000000000\n")], () => {
-    udp_listen_at("crew", 9001)
+  with_sockets(files: [("run", "9000000000000\n")], () => {
     for run in [u64(9_000_000_000_001), 9_000_000_000_002] {
-      server = start_command("{key_setting} {good_arguments}")
+      server = start_server()
       first = next_beacon() else panic("no beacon came")
       expect first.serial == beacon.Serial { run, number: 1 } and first.verdict == :no_samples
       expect read_file("run") == "{run}\n"
-      server.signal(:term)
-      expect server.wait_for_exit(1s) == 0
+      expect end(server) == 0
       _ = waiting_beacons()
     }
   })
@@ -757,12 +739,11 @@ test "a record that's locked for a whole run gets its header, or an end to a cut
   cut_off = "2027-01-06T08:20:00.000Z,gu"
   (contents, earlier) =
     each<(Text, List<Text>)>(("", [header]), ("{header}\n{cut_off}", [header, cut_off]))
-  scenarios.run(main, autostart: false, files: [("holds.csv", contents)], () => {
+  with_sockets(files: [("holds.csv", contents)], () => {
     _lock = lock_record(is_shared: each(true, false))
-    server = start_command("{key_setting} {good_arguments} --record holds.csv")
+    server = start_server("--record holds.csv")
     wait(2500ms)
-    server.signal(:term)
-    expect server.wait_for_exit(1s) == 0
+    expect end(server) == 0
     expect record_lines()
       == earlier + ["2027-03-01T09:00:00.000Z,started,,", "2027-03-01T09:00:02.000Z,ended,,2"]
   })
