@@ -1,36 +1,5 @@
 import /share/instants { at }
-
-const limits: Limits = Limits { stop: 15, calm: 10 }
-
-// A monitor, with its anemometer and its clocks.
-type Rig { monitor: Monitor = Monitor.new(limits), elapsed: Duration = 0s, number: u64 = 0 }
-
-fn Rig.measure(edit self, speed: Speed, after: Duration = 1s) -> Sample {
-  @elapsed += after
-  @number += 1
-  Sample { number: @number, taken: at(@elapsed).date, speed }
-}
-
-fn Rig.deliver(edit self, sample: Sample) -> Verdict { @monitor.step(sample, at(@elapsed)) }
-
-fn Rig.blow(edit self, speed: Speed, after: Duration = 1s) -> Verdict {
-  sample = @measure(speed, after)
-  @deliver(sample)
-}
-
-fn Rig.wait(edit self, time: Duration) -> Verdict {
-  @elapsed += time
-  @monitor.step(none, at(@elapsed))
-}
-
-// Sends a calm sample each second, and returns the time from the first of them until work resumes.
-fn Rig.time_to_resume(edit self) -> Duration {
-  for seconds in 0..3600 {
-    if @blow(limits.calm) == :resume { return 1s * seconds }
-  }
-
-  panic("work never resumed")
-}
+import ./monitor_rig { Rig }
 
 fn working() -> Rig {
   var rig = Rig {}
@@ -132,7 +101,7 @@ test "a gust stops work whatever its date and number" {
 test "a fast clock on either machine doesn't shorten the ten minutes" {
   var rig = nearly_settled()
   sample = rig.measure(0, after: 1ms)
-  now = at(rig.elapsed)
+  now = rig.now()
   expect rig.monitor.step(Sample { ..sample, taken: sample.taken + each(0s, 1s) }, now) == :settling
 
   rig = nearly_settled()
@@ -141,13 +110,13 @@ test "a fast clock on either machine doesn't shorten the ten minutes" {
 
 test "a machine that wakes from sleep says stop" {
   var rig = working()
-  now = at(rig.elapsed)
+  now = rig.now()
   expect rig.monitor.step(none, Instant { ..now, date: now.date + 1m }) == :no_samples
 }
 
 test "a short sleep counts as a silence too" {
   var rig = working()
-  now = at(rig.elapsed)
+  now = rig.now()
   expect rig.monitor.step(none, Instant { ..now, date: now.date + 4s }) == :no_samples
 }
 
@@ -159,10 +128,6 @@ test "after the site's clocks are set back, work resumes in ten minutes" {
     verdict = rig.monitor.step(Sample { ..sample, taken: now.date }, now)
     expect (verdict == :resume) == (seconds == 600)
   }
-}
-
-fn Rig.deliver_late(edit self, speed: Speed) -> Verdict {
-  @deliver(Sample { number: 1, taken: at(@elapsed - 1m).date, speed })
 }
 
 test "the time left runs from 10:00 to 0:01, and only a sample changes it" {
