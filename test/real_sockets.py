@@ -2,26 +2,12 @@
 """Runs the built programs on real sockets, for what a simulation can't show: a real broadcast,
 floods, a log that nobody reads, a terminal, and that the README's formats are enough to talk to them."""
 import contextlib, fcntl, hmac, itertools, os, pty, re, select, socket, struct, subprocess, threading, time, tty
+from programs import KEY, PORT, SERVER, open_tap, run_listener, run_meter, run_server
 
-KEY = b"Baustelle-M\xfcnchen-Kran"  # It's in Latin-1, since a key needn't be UTF-8.
-PORT = int(os.environ["PORT"])
-BROADCAST = "127.255.255.255"  # It never leaves the loopback interface.
-SERVER, CREW, TAP = ("127.0.0.1", PORT), (BROADCAST, PORT + 1), ("127.0.0.1", PORT + 2)
+CREW = ("127.255.255.255", PORT + 1)  # This broadcast never leaves the loopback interface.
 NO_SAMPLES, WINDY, SETTLING, RESUME = 1, 2, 3, 4
 FIGURES = {NO_SAMPLES: ">", WINDY: ">I", SETTLING: ">IH"}
-children = []
-
-
-def start(program, *arguments, log=None, source=subprocess.PIPE):
-    child = subprocess.Popen([program, *arguments], env={**os.environb, b"WIND_KEY": KEY},
-                             stdin=source, stdout=subprocess.PIPE, stderr=log,
-                             text=True, bufsize=1)
-    children.append(child)
-    return child
-
-
-def text(address):
-    return "%s:%d" % address
+MAX_SPEED = 2**32 - 1
 
 
 def signed(message):
@@ -30,6 +16,15 @@ def signed(message):
 
 def micros():
     return time.time_ns() // 1000
+
+
+def send_sample(out, number, hundredths):
+    out.sendto(signed(struct.pack(">4sQqI", b"WHS1", number, micros(), hundredths)), SERVER)
+
+
+def next_sample(tap):
+    """Returns its number and its speed."""
+    return struct.unpack(">4xQ8xI32x", tap.recv(100))
 
 
 def await_line(listener, words, each_line=lambda: None):
@@ -52,16 +47,24 @@ def await_verdict(tap, wanted, each_beacon=lambda: None):
     raise AssertionError(f"no beacon had the verdict and figures {wanted}")
 
 
+def shut_down(server, tap):
+    """The wind has to be strong, so that the last stop is told apart by its reason."""
+    server.terminate()
+    await_verdict(tap, (NO_SAMPLES,))
+    assert server.wait(10) == 0
+
+
 @contextlib.contextmanager
-def flood(out, address, sizes):
+def flood(address, sizes):
     """Sends junk throughout the block, and fails if the block only ends once the junk has."""
     junk, done = [os.urandom(size) for size in sizes], threading.Event()
     deadline = time.monotonic() + 15
 
     def send():
-        while not done.is_set() and time.monotonic() < deadline:
-            for datagram in junk:
-                out.sendto(datagram, address)
+        with open_tap() as out:
+            while not done.is_set() and time.monotonic() < deadline:
+                for datagram in junk:
+                    out.sendto(datagram, address)
 
     flooder = threading.Thread(target=send)
     flooder.start()
@@ -86,10 +89,8 @@ def full_pipe():
 
 def thin_a_torrent():
     """Two million steady speeds cost a sample a second, and the gust that follows them is sent."""
-    with socket.socket(socket.AF_INET, socket.SOCK_DGRAM) as tap:
-        tap.bind(TAP)
-        began = time.monotonic()
-        meter = start(os.environ["BIN"] + "/meter", "--to", text(TAP), "--thin", log=subprocess.PIPE)
+    began = time.monotonic()
+    with open_tap() as tap, run_meter(tap.getsockname(), "--thin", log=subprocess.PIPE) as meter:
         _, log = meter.communicate("4.2\n" * 2_000_000 + "15\nERR\n", timeout=30)
         seconds = time.monotonic() - began
         assert meter.returncode == 0 and "line 2000002 isn't a speed" in log
@@ -97,7 +98,7 @@ def thin_a_torrent():
         samples = []
         with contextlib.suppress(socket.timeout):
             while True:
-                samples.append(struct.unpack(">4xQ8xI32x", tap.recv(100)))
+                samples.append(next_sample(tap))
     groups = [(sample, len(list(same))) for sample, same in itertools.groupby(samples)]
     steady = len(groups) - 1
     assert 1 <= steady <= 1 + seconds
@@ -111,104 +112,104 @@ def read_a_terminal(is_raw, ending):
     anemometer, port = pty.openpty()
     if is_raw:
         tty.setraw(port)
-    with socket.socket(socket.AF_INET, socket.SOCK_DGRAM) as tap:
-        tap.bind(TAP)
-        tap.settimeout(10)
-        meter = start(os.environ["BIN"] + "/meter", "--to", text(TAP), log=subprocess.PIPE, source=port)
+    with open_tap() as tap, run_meter(tap.getsockname(), log=subprocess.PIPE, source=port) as meter:
         for number in 1, 2, 3:
             os.write(anemometer, b"4.2" + ending)
             for _ in range(2):
-                assert struct.unpack(">4xQ8xI32x", tap.recv(100)) == (number, 420), (is_raw, ending)
+                assert next_sample(tap) == (number, 420), (is_raw, ending)
             time.sleep(0.1)
-    meter.terminate()
-    assert meter.stderr.read() == ""
+        meter.terminate()
+        assert meter.stderr.read() == ""
 
 
-def main():
-    tap = socket.socket(socket.AF_INET, socket.SOCK_DGRAM)
-    tap.bind(TAP)
-    tap.settimeout(10)
-    out = socket.socket(socket.AF_INET, socket.SOCK_DGRAM)
-    out.bind(("127.0.0.1", 0))
-    out.setsockopt(socket.SOL_SOCKET, socket.SO_BROADCAST, 1)
+def broadcast_the_wind():
+    """The meter's sample, and one that's made as README.md says, both reach a crew."""
+    with open_tap() as tap, run_listener(CREW) as listener:
+        assert "STOP: no beacons" in listener.stdout.readline()
+        with run_server(CREW, tap.getsockname(), record="wind.csv", log=full_pipe()) as server, \
+                run_meter(SERVER) as meter:
+            assert "listening" in server.stdout.readline()
+            await_line(listener, "samples are missing")
 
-    listener = start(os.environ["BIN"] + "/listener", "--listen", text(CREW))
-    assert "STOP: no beacons" in listener.stdout.readline()
-    locked_record = open("holds.csv", "w")
-    fcntl.flock(locked_record, fcntl.LOCK_EX)  # This holds up the first line, but no beacon.
-    server = start(os.environ["PROGRAM"], "--listen", text(SERVER), "--to", text(CREW),
-                   "--to", text(TAP), "--stop", "15", "--calm", "10", "--state", "run",
-                   "--record", "holds.csv", log=full_pipe())
-    assert "listening" in server.stdout.readline()
-    await_line(listener, "samples are missing")
-    locked_record.close()
+            meter.stdin.write("4.2\n")
+            await_line(listener, "waiting for ten calm minutes (wind 4.20, 10:00 left)")
+            await_verdict(tap, (SETTLING, 420, 600))
 
-    meter = start(os.environ["BIN"] + "/meter", "--to", text(SERVER))
-    meter.stdin.write("4.2\n")
-    await_line(listener, "waiting for ten calm minutes (wind 4.20, 10:00 left)")
-    await_verdict(tap, (SETTLING, 420, 600))
+            send_sample(tap, 2, MAX_SPEED)
+            await_line(listener, "too strong (wind 42949672.95)")
+            await_verdict(tap, (WINDY, MAX_SPEED))
 
-    out.sendto(signed(struct.pack(">4sQqI", b"WHS1", 2, micros(), 2**32 - 1)), SERVER)
-    await_line(listener, "too strong (wind 42949672.95)")
-    await_verdict(tap, (WINDY, 2**32 - 1))
 
-    # The server goes on sending beacons through a flood, and notices that samples are missing,
-    # though its warning about the flood can't be written.
-    with flood(out, SERVER, sizes=(0, 1, 56, 61, 512, 513, 65_507)):
-        run = await_verdict(tap, (NO_SAMPLES,))
+def flood_the_server():
+    """It goes on sending beacons, and notices that samples are missing, though its warning about the
+    flood can't be written. Nor does that warning hold up its shutdown."""
+    with open_tap() as tap, run_server(tap.getsockname(), record="flood.csv", log=full_pipe()) as server:
+        await_verdict(tap, (WINDY, 1600), lambda: send_sample(tap, 1, 1600))
+        with flood(SERVER, sizes=(0, 1, 56, 61, 512, 513, 65_507)):
+            await_verdict(tap, (NO_SAMPLES,))
 
-    # The gust is repeated, since the flood may have left no room for the first.
-    def send_gust():
-        out.sendto(signed(struct.pack(">4sQqI", b"WHS1", 3, micros(), 1500)), SERVER)
+        # The gust is repeated, since the flood may have left no room for the first.
+        await_verdict(tap, (WINDY, 1500), lambda: send_sample(tap, 2, 1500))
+        shut_down(server, tap)
 
-    # A shutdown sends a last stop, which is told apart from the others by its reason.
-    await_verdict(tap, (WINDY, 1500), send_gust)
-    with open("holds.csv") as record:
-        fcntl.flock(record, fcntl.LOCK_EX)  # This costs neither the last stop nor the last line.
-        server.terminate()
-        await_verdict(tap, (NO_SAMPLES,))
-        assert server.wait(10) == 0
+
+def lock_the_record():
+    """A lock at the start holds up no beacon, and one at the end costs no last stop and no line."""
+    with open_tap() as tap, open("locked.csv", "w+") as record:
+        fcntl.flock(record, fcntl.LOCK_EX)
+        with run_server(tap.getsockname(), record="locked.csv", log=full_pipe()) as server:
+            await_verdict(tap, (NO_SAMPLES,))
+            fcntl.flock(record, fcntl.LOCK_UN)
+
+            send_sample(tap, 1, MAX_SPEED)
+            await_verdict(tap, (WINDY, MAX_SPEED))
+            await_verdict(tap, (NO_SAMPLES,))
+            await_verdict(tap, (WINDY, 1500), lambda: send_sample(tap, 2, 1500))
+
+            fcntl.flock(record, fcntl.LOCK_EX)
+            shut_down(server, tap)
         assert re.fullmatch(r"date,event,wind,seconds\n\S+\.000Z,started,,\n"
                             r"\S+\.000Z,ended,42949672\.95,\d+\n", record.read())
 
-    # A link to the state file is no record.
-    for name, link in ("hard", os.link), ("symbolic", os.symlink):
-        link("run", name)
-        refused = start(os.environ["PROGRAM"], "--listen", text(SERVER), "--to", text(TAP),
-                        "--stop", "15", "--calm", "10", "--state", "run", "--record", name,
-                        log=subprocess.PIPE)
-        assert refused.wait(10) == 1 and "different files" in refused.stderr.read()
 
-    # Nor is a named pipe. No beacon is sent.
-    os.mkfifo("pipe")
-    with socket.socket(socket.AF_INET, socket.SOCK_DGRAM) as unused:
-        unused.bind(("127.0.0.1", 0))
-        refused = start(os.environ["PROGRAM"], "--listen", text(SERVER), "--to", text(unused.getsockname()),
-                        "--stop", "15", "--calm", "10", "--state", "run", "--record", "pipe",
-                        log=subprocess.PIPE)
-        assert refused.wait(10) == 1 and "pipe" in refused.stderr.read()
-        assert not select.select([unused], [], [], 0.1)[0]
-
-    # Plays a later run of an older server, since a real one would take ten minutes to say resume.
-    def send_resume():
-        out.sendto(signed(struct.pack(">4sQQqB", b"WHB1", run + 1, micros(), micros(), RESUME)), CREW)
-
-    await_line(listener, "RESUME\n", send_resume)
-
-    # Datagrams that are too large are dropped inside a receive, which still has to end on time.
-    with flood(out, CREW, sizes=(513, 65_507)):
-        await_line(listener, "STOP: no beacons")
-
-    listener.terminate()
-    assert listener.stdout.read().endswith("STOP: the listener has ended\n")
-    assert listener.wait(10) == 0
+def refuse_a_record(name, make, complaint):
+    """The server exits with 1, and sends no beacon."""
+    with open("run", "w") as state:
+        state.write("7\n")
+    make(name)
+    with open_tap() as tap, run_server(tap.getsockname(), record=name, log=subprocess.PIPE) as server:
+        assert server.wait(10) == 1 and complaint in server.stderr.read()
+        assert not select.select([tap], [], [], 0.1)[0]
 
 
-try:
-    thin_a_torrent()
-    for is_raw, ending in itertools.product((False, True), (b"\r\n", b"\r", b"\n")):
-        read_a_terminal(is_raw, ending)
-    main()
-finally:
-    for child in children:
-        child.kill()
+def flood_a_listener():
+    """A crew that's at work is told to stop, though the flood's datagrams are dropped inside a
+    receive for being too large."""
+    with open_tap() as tap, run_listener(CREW) as listener:
+        with run_server(CREW, tap.getsockname(), record="crew.csv"):
+            run = await_verdict(tap, (NO_SAMPLES,))
+            await_line(listener, "samples are missing")
+
+        # Plays a later run of an older server, since a real one would take ten minutes to say resume.
+        def send_resume():
+            tap.sendto(signed(struct.pack(">4sQQqB", b"WHB1", run + 1, micros(), micros(), RESUME)), CREW)
+
+        await_line(listener, "RESUME\n", send_resume)
+        with flood(CREW, sizes=(513, 65_507)):
+            await_line(listener, "STOP: no beacons")
+
+        listener.terminate()
+        assert listener.stdout.read().endswith("STOP: the listener has ended\n")
+        assert listener.wait(10) == 0
+
+
+thin_a_torrent()
+for is_raw, ending in itertools.product((False, True), (b"\r\n", b"\r", b"\n")):
+    read_a_terminal(is_raw, ending)
+broadcast_the_wind()
+flood_the_server()
+lock_the_record()
+refuse_a_record("hard", lambda name: os.link("run", name), "different files")
+refuse_a_record("symbolic", lambda name: os.symlink("run", name), "different files")
+refuse_a_record("pipe", os.mkfifo, "pipe")
+flood_a_listener()

@@ -1,10 +1,10 @@
 #!/usr/bin/env python3
 """Sends every signal that Linux has to the built listener and server. Each has to carry on, or say
 stop and end in the right way, unless README.md lists the signal as one that leaves no last stop."""
-import os, resource, socket, subprocess, time
+import os, resource, time
 from signal import *
+from programs import PORT, open_tap, run_listener, run_server
 
-PORT = int(os.environ["PORT"])
 CARRIES_ON = {SIGCHLD, SIGCONT, SIGURG, SIGWINCH, SIGPIPE, SIGXFSZ}
 SUSPENDS = {SIGSTOP, SIGTSTP, SIGTTIN, SIGTTOU}
 NO_LAST_STOP = {SIGKILL, SIGABRT, SIGBUS, SIGFPE, SIGILL, SIGSEGV, SIGSYS, SIGTRAP, SIGSTKFLT, 32, 33}
@@ -13,36 +13,25 @@ ENDINGS = sorted(set(range(1, 65)) - CARRIES_ON - SUSPENDS - NO_LAST_STOP)
 # Stet's runtime ends by sending itself the signal, and exits with 128 + its number if it's still
 # there. With SIGXCPU, a busy server gets to that about once in a hundred times.
 EXIT_CODES = {SIGTERM: {0}, SIGINT: {0}, SIGXCPU: {-SIGXCPU, 128 + SIGXCPU}}
-children = []
-
-
-def start(program, *arguments):
-    child = subprocess.Popen([program, *arguments], env={**os.environ, "WIND_KEY": "k" * 16},
-                             stdout=subprocess.PIPE, text=True)
-    children.append(child)
-    return child
+CREW = ("127.0.0.1", PORT + 1)
 
 
 def end_both(signals, exit_codes):
     """Starts a listener and a server, and sends each of them the signals in turn."""
-    with socket.socket(socket.AF_INET, socket.SOCK_DGRAM) as tap:
-        tap.bind(("127.0.0.1", 0))
-        tap.settimeout(10)
-        listener = start(os.environ["BIN"] + "/listener", "--listen", f"127.0.0.1:{PORT + 1}")
-        server = start(os.environ["PROGRAM"], "--listen", f"127.0.0.1:{PORT}",
-                       "--to", "%s:%d" % tap.getsockname(), "--stop", "15", "--calm", "10",
-                       "--state", "run", "--record", "holds.csv")
+    with open_tap() as tap, run_listener(CREW) as listener, \
+            run_server(tap.getsockname(), record="holds.csv") as server:
         assert "STOP: no beacons" in listener.stdout.readline()
         tap.recv(100)
 
-    for number in signals:
-        for child in listener, server:
-            child.send_signal(number)
-        if number in CARRIES_ON:
-            time.sleep(0.1)
+        for number in signals:
+            for child in listener, server:
+                child.send_signal(number)
+            if number in CARRIES_ON:
+                time.sleep(0.1)
 
-    assert listener.stdout.read().endswith("STOP: the listener has ended\n"), signals
-    assert listener.wait(10) in exit_codes and server.wait(10) in exit_codes, signals
+        assert listener.stdout.read().endswith("STOP: the listener has ended\n"), signals
+        assert listener.wait(10) in exit_codes and server.wait(10) in exit_codes, signals
+
     with open("holds.csv") as record:
         assert [line.split(",")[1] for line in record] == ["event", "started", "ended"], signals
     os.remove("holds.csv")
@@ -53,13 +42,9 @@ resource.setrlimit(resource.RLIMIT_CORE, (0, 0))
 for number in ENDINGS:
     signal(number, SIG_DFL)
 
-try:
-    for number in ENDINGS:
-        end_both([number], EXIT_CODES.get(number, {-number}))
-    end_both([*CARRIES_ON, SIGTERM], {0})
+for number in ENDINGS:
+    end_both([number], EXIT_CODES.get(number, {-number}))
+end_both([*CARRIES_ON, SIGTERM], {0})
 
-    # Signals that come during the shutdown don't cut it short.
-    end_both([SIGUSR1, SIGUSR2, SIGHUP] * 200, {-SIGUSR1, -SIGUSR2, -SIGHUP})
-finally:
-    for child in children:
-        child.kill()
+# Signals that come during the shutdown don't cut it short.
+end_both([SIGUSR1, SIGUSR2, SIGHUP] * 200, {-SIGUSR1, -SIGUSR2, -SIGHUP})
