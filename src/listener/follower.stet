@@ -5,7 +5,7 @@ import /share/timing { Instant, has_expired, is_fresh }
 // How long a stop is shown for once its reason has passed. A resume that was sent before then is no
 // longer fresh, even if the clocks differ by all that they may. That protects the stops that have
 // no serial, which are the listener's own, while beacons are missing or out of date.
-const hold = 5s
+const confirm_period = 5s
 
 // Every status but `:told(:resume)` means stop.
 pub type Status = no_beacons | out_of_date | confirming | told(Verdict)
@@ -23,10 +23,14 @@ pub fn Status.words(self) -> Literal {
 
 data Receipt { beacon: Beacon, arrived: Instant }
 
+// Where a beacon stands among those already heard. A second copy of the newest can't show that the
+// server still says resume, but its figures are still the latest.
+type Rank = newest | copy_of_newest | overtaken
+
 pub type Follower {
   status: Status = :no_beacons,
-  basis: Receipt? = none,    // the beacon that the status came from
-  figures: Figures? = none,  // that beacon's, unless they're out of date
+  basis: Receipt? = none,       // the beacon that the status came from
+  was_overtaken: Bool = false,  // whether a newer beacon had already arrived when that one did
   newest: Serial? = none,
   stopped_at: MonotonicTime,  // the last time that there was a reason to stop
   clock: MonotonicTime,       // the time of the last step
@@ -50,7 +54,7 @@ pub type Follower {
       and -2s <= basis.arrived.date - basis.beacon.sent <= 2s
       and outranks_every_stop(basis, @history)
       and @clock - @stopped_at >= 5s
-      and @figures == basis.beacon.figures
+      and not @was_overtaken
   }
 
 pub fn Follower.new(now: Instant) -> Follower {
@@ -162,24 +166,27 @@ pub fn Follower.step(edit self, heard: Beacon?, now: Instant) -> Status {
   @status
 }
 
-// The figures to show beside the latest status. The listener's own stops have none.
+// The figures to show beside the latest status. The listener's own stops have none, and nor does a
+// stop that was out of date when it arrived.
 pub fn Follower.shown_figures(self) -> Figures? {
-  if @status is :told(_) { @figures } else { none }
+  Receipt { beacon, arrived } = try @basis
+  is_up_to_date = not @was_overtaken and is_fresh(beacon.sent, arrived)
+  if @status is :told(_) and is_up_to_date { beacon.figures } else { none }
 }
 
 // A stop is obeyed however old it looks. A resume has to be the newest beacon so far, and fresh.
 fn Follower.take_in(edit self, beacon: Beacon, now: Instant) {
   proved require now.steady == @clock
 
+  rank = @rank_of(beacon.serial)
   @history = proof_only(@history + [Receipt { beacon, arrived: now }])
-  is_newest = if @newest is some(newest) { beacon.serial.is_after(newest) } else { true }
-  if is_newest { @newest = beacon.serial }
+  if rank is :newest { @newest = beacon.serial }
 
   if beacon.verdict is not :resume {
     @status = :told(beacon.verdict)
     @stopped_at = now.steady
-  } else if is_newest and is_fresh(beacon.sent, now) {
-    @status = if now.steady - @stopped_at >= hold { :told(:resume) } else { :confirming }
+  } else if rank is :newest and is_fresh(beacon.sent, now) {
+    @status = if now.steady - @stopped_at >= confirm_period { :told(:resume) } else { :confirming }
   } else if @status is :no_beacons | :out_of_date {
     @status = :out_of_date
   } else {
@@ -187,10 +194,14 @@ fn Follower.take_in(edit self, beacon: Beacon, now: Instant) {
   }
 
   @basis = Receipt { beacon, arrived: now }
-  @figures = if @newest == beacon.serial and is_fresh(beacon.sent, now) {
-    beacon.figures
-  } else {
-    none
+  @was_overtaken = rank is :overtaken
+}
+
+fn Follower.rank_of(self, serial: Serial) -> Rank {
+  match @newest {
+    some(newest) if serial == newest => :copy_of_newest
+    some(newest) if newest.is_after(serial) => :overtaken
+    else => :newest
   }
 }
 

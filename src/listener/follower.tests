@@ -123,7 +123,7 @@ test "a delayed resume doesn't end a long silence" {
   expect rig.deliver(delayed) != resume
 }
 
-test "a silence is held for five seconds even if the crew was already stopped" {
+test "a silence stops a crew for five seconds even if it was already stopped" {
   var rig = working()
   _ = rig.tell(any_stop())
   _ = rig.wait(2500ms)
