@@ -31,7 +31,7 @@ None.
 
 ### How the server and the listener end
 - Either ignores a refused receive, and exits with 1 if its socket has failed. A server that's ending sends a last stop unless it has just sent the same one.
-- SIGUSR1, SIGUSR2, SIGALRM, SIGVTALRM, SIGPROF, SIGIO, SIGPWR and the real-time signals shut either down even if it was started with them ignored, as SIGHUP under `nohup` doesn't. They wait for blocked output, so a listener whose display is paused or full can take about ten seconds to end by one, and about two by SIGHUP.
+- SIGUSR1, SIGUSR2, SIGALRM, SIGVTALRM, SIGPROF, SIGIO, SIGPWR and the real-time signals shut either down even if it was started with them ignored. (SIGHUP under `nohup` doesn't.) They also wait for blocked output, so a listener whose display is paused or full can take about ten seconds to end by one, and about two by SIGHUP.
 - There are two exceptions to README.md's exit codes. After SIGXCPU, a server now and then exits with 152, which a shell shows as it does that signal. After SIGTERM, either may end with 101 or by SIGPIPE if its output has failed or closed.
 
 ### The record

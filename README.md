@@ -10,7 +10,7 @@ There are three programs, which talk over UDP:
 ## What crews see
 | Line | What it means |
 |-|-|
-| `RESUME (wind 12.30)` | Crews may work. No other line allows it. |
+| `RESUME (wind 12.30)` | Crews may work. Every line without `RESUME` means stop. |
 | `STOP: the wind is too strong (wind 16.20)` | A sample was at or above the stop speed. |
 | `STOP: the wind is not calm yet (wind 10.01)` | A sample was between the two speeds. Such a wind doesn't stop work, but during a stop it begins the ten minutes again. |
 | `STOP: waiting for ten calm minutes (wind 4.20, 7:31 left)` | The wind is at or below the calm speed, and the ten minutes are being counted. |
@@ -151,14 +151,14 @@ Earlier versions misread a key that isn't UTF-8, or that has a character from U+
 ## What's proved, and what's only tested
 These rules are proved, for any messages at any times. In them, "sent" and "shown" mean handed to the code that sends or prints, which can still fail.
 
-- **A gust stops work.** The server sends a stop before it receives anything more, and no resume for ten minutes.
+- **A gust stops work.** The server has sent a stop before it receives anything more, and sends no resume for ten minutes.
 - **Work only resumes after ten calm minutes,** by both the server's clock and the anemometer's. Those samples all arrived on time since the server started, and none is missing.
 - **Silence means stop.** Neither the server nor a listener decides on resume after 3 seconds without a good message. When the server shuts down or its socket fails, its last beacon is a stop.
 - **A late or repeated resume never overrides a stop that a listener has heard.** A listener shows stop as it starts, on any stop beacon, and for 5 seconds after one.
 - **Work does resume.** While messages come on time and in order and no date jumps, it resumes as soon as it's due to, and goes on below the stop speed.
-- **The time left credits no calm that wasn't counted,** and the wind in a beacon is that of the right sample.
+- **The time left credits no calm that wasn't counted,** and any wind in a beacon is that of the sample which "The figures in a line" names.
 - **The server queues one entry for the record as work stops, and one as it resumes,** with the hold's true peak and length.
-- **The meter only skips a speed with `--thin`,** within a second of a sample that's at least as strong. It sends every other speed twice, and a skipped one leaves no gap.
+- **The meter only skips a speed with `--thin`,** within a second of a sample that's at least as strong. It sends every other speed twice, and a skipped one uses up no sample number.
 - **Both messages read back as they were written,** and no message can crash a decoder or a decision.
 
 The programs check as they run that the calm speed is below the stop speed, and that their steady clock never goes back.
